@@ -1,0 +1,40 @@
+// slip FILE
+//
+// Reads a timeline, and lists its activities.
+import cli
+import io
+import system
+import ./timeline_file
+
+// Chooses which activities have to wait for which, so that a timeline can slip.
+data Options {
+  file: cli.FileOrDash,  // the timeline, as JSON, or - for standard input
+}
+
+Options is cli.Cli { file as "FILE" }
+
+data Failure { exit_code: u8, message: Text }
+
+fn run(options: Options) {
+  source = io.reader_or_stdin(options.file.path()).read_all() catch e {
+    fail Failure { exit_code: 2, message: "{e}" }
+  }
+
+  timeline = timeline_file.parse(source) catch e {
+    fail Failure { exit_code: 1, message: e.message }
+  }
+
+  output = timeline.activities.map(activity => "{activity.name}\n").join("")
+  io.write_stdout(output) catch e {
+    fail Failure { exit_code: 3, message: "the output is incomplete: {e}" }
+  }
+}
+
+fn main() -> u8 {
+  options = cli.read<Options>("slip") catch e { return cli.report(e) }
+  run(options) catch failure {
+    return io.report(failure.exit_code, "slip: {system.unquoted_line(failure.message)}")
+  }
+
+  0
+}

@@ -1,0 +1,87 @@
+// Reads a timeline from JSON, and says what's wrong with one that doesn't make sense.
+import json { Json }
+import ./timeline { Activity, Equipment, Minutes, Span, Timeline, Units }
+
+type Name = Text
+  where not it.is_blank(), "can't be blank",
+    it.chars.all(char => not char.is_unsafe_to_print()), "can't have control characters"
+
+type Length = Int where it >= 1
+
+data File is Json { horizon: Minutes, equipment: Map<Name, Units>, activities: List<Entry> }
+
+data Entry is Json {
+  name: Name,
+  start: Minutes,
+  duration: Length,
+  fixed: Bool = false,
+  uses: Map<Name, Units> = Map(),
+  after: List<Name> = [],
+}
+
+pub data Invalid { message: Text }
+
+pub fn parse(source: [u8]) -> Timeline {
+  var file = json.decode_strict<File>(source) catch e { fail Invalid { message: "{e}" } }
+  file.activities.sort_by(entry => entry.start)
+
+  var equipment = List<Equipment>(), equipment_at = Map<Text, Size>()
+  for name, units in file.equipment {
+    equipment_at[name] = equipment.size
+    equipment.push(Equipment { name, units })
+  }
+
+  var activity_at = Map<Text, Size>()
+  for at, entry in file.activities {
+    if activity_at.has(entry.name) { fail invalid(entry, "is the name of two activities") }
+    if entry.duration > file.horizon - entry.start {
+      fail invalid(entry, "ends after the horizon, which is minute {file.horizon}")
+    }
+
+    activity_at[entry.name] = at
+  }
+
+  var activities = List<Activity>()
+  for entry in file.activities {
+    activities.push(Activity {
+      name: entry.name,
+      planned: entry.span(),
+      is_fixed: entry.fixed,
+      uses: entry.find_equipment(equipment_at),
+      after: entry.find_earlier(file.activities, activity_at),
+    })
+  }
+
+  Timeline(file.horizon, equipment, activities)
+}
+
+fn invalid(entry: Entry, problem: Str) -> Invalid {
+  Invalid { message: "\"{entry.name}\" {problem}" }
+}
+
+fn Entry.span(self) -> Span { Span { start: @start, end: @start + @duration } }
+
+fn Entry.find_equipment(self, equipment_at: Map<Text, Size>) -> Map<Size, Units> {
+  var found = Map<Size, Units>()
+  for name, units in @uses {
+    at = equipment_at.get(name) else fail invalid(self, "uses \"{name}\", which isn't equipment")
+    found[at] = units
+  }
+
+  found
+}
+
+fn Entry.find_earlier(self, entries: [Entry], activity_at: Map<Text, Size>) -> List<Size> {
+  var found = Set<Size>()
+  for name in @after {
+    at = activity_at.get(name)
+      else fail invalid(self, "is after \"{name}\", which isn't an activity")
+    if entries[at].span().end > @start {
+      fail invalid(self, "is after \"{name}\", but starts before that ends")
+    }
+
+    found.add(at)
+  }
+
+  found.keys()
+}
