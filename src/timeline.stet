@@ -4,7 +4,7 @@ pub type Minutes = Int where it >= 0
 pub type Units = Int where it >= 1
 
 // The minutes from `start` up to `end`, but not `end` itself.
-pub data Span { start: Minutes, end: Minutes }
+pub data Span { start: Minutes, end: Minutes } where start <= end
 
 pub data Equipment { name: Text, units: Units }
 

@@ -1,0 +1,76 @@
+// A timeline with its waits, and what it means to obey them.
+import ./timeline { Span, Timeline, are_done_before }
+
+// For each activity, the activities that have to end before it starts.
+pub type Waits = List<List<Size>>
+
+pub type Network { pub readonly timeline: Timeline, pub readonly waits: Waits }
+  claim @waits.size == @timeline.activities.size
+  claim every at, others in @waits { are_done_before(@timeline.activities, others, at) }
+
+  // No `after` is lost.
+  claim every at, activity in @timeline.activities {
+    every other in activity.after { @waits[at].has(other) }
+  }
+
+// Adds waits to the timeline's own. Returns none unless each is for an activity that's listed
+// earlier and is planned to end in time.
+pub fn Network.checked(take timeline: Timeline, added: Waits) -> Network? {
+  claim if result is some(network) { identical(network.timeline, old timeline) }
+
+  if added.size != timeline.activities.size { return none }
+
+  var waits = Waits()
+  for at, activity in timeline.activities {
+    invariant waits.size == at
+    invariant every done, others in waits { are_done_before(timeline.activities, others, done) }
+    invariant every done, others in waits {
+      every other in timeline.activities[done].after { others.has(other) }
+    }
+
+    if not are_done_before(timeline.activities, added[at], at) { return none }
+    own = Set.of(activity.after)
+    waits.push(activity.after + added[at].filter(other => not own.has(other)))
+  }
+
+  Network { timeline, waits }
+}
+
+// A timing has a span for each activity.
+pub spec fn obeys(waits: Waits, timing: [Span]) -> Bool {
+  timing.size == waits.size and every at, others in waits {
+    every other in others {
+      other < timing.size and timing[other].end <= timing[at].start
+    }
+  }
+}
+
+// An allowed timing obeys the waits, ends by the horizon and leaves the fixed contacts alone. The
+// other activities may run long, but aren't cut short.
+pub spec fn Network.allows(self, timing: [Span]) -> Bool {
+  obeys(@waits, timing) and every at, activity in @timeline.activities {
+    timing[at].end <= @timeline.horizon
+      and timing[at].duration() >= activity.planned.duration()
+      and (not activity.is_fixed or timing[at] == activity.planned)
+  }
+}
+
+// **The original timeline is always allowed.**
+pub proof fn original_is_allowed(network: Network) {
+  claim network.allows(network.timeline.activities.map(activity => activity.planned))
+}
+
+// Each activity on the path waits for the next one.
+pub spec fn is_path(waits: Waits, path: [Size]) -> Bool {
+  every step in 1..path.size {
+    path[step - 1] < waits.size and waits[path[step - 1]].has(path[step])
+  }
+}
+
+// **The waits never form a circle.** Following them only ever leads up the list.
+pub proof fn no_circle(network: Network, path: [Size]) {
+  require path.size >= 2, is_path(network.waits, path)
+  claim path[path.size - 1] < path[0]
+
+  if path.size > 2 { no_circle(network, path[..path.size - 1]) }
+}
