@@ -34,6 +34,8 @@ pub fn are_done_before(activities: [Activity], others: [Size], at: Size) -> Bool
 
 pub fn Span.duration(self) -> Int { @end - @start }
 
+pub fn Span.ending_at(self, end: Minutes) -> Span { Span { start: end - @duration(), end } }
+
 // The activities have to be in order of their planned starts.
 pub fn Timeline.new(
   horizon: Minutes,

@@ -1,0 +1,132 @@
+// How early and how late each activity can start.
+import ./network { Network }
+import ./timeline { Minutes, Span }
+
+// What stops a timeline from slipping any further.
+pub type Obstacle = contact(Size) | horizon
+
+pub spec fn starts_from(timing: [Span], floors: [Minutes]) -> Bool {
+  timing.size == floors.size and every at, floor in floors { floor <= timing[at].start }
+}
+
+pub spec fn is_no_later(timing: [Span], other: [Span]) -> Bool {
+  timing.size <= other.size and every at, span in timing { span.start <= other[at].start }
+}
+
+// Starts each activity as soon as its floor and its waits let it.
+pub fn soonest(network: Network, floors: [Minutes]) -> List<Span> {
+  require floors.size == network.waits.size
+  claim if succeeds { network.allows(result) and starts_from(result, floors) }
+
+  // It fails only if no timing would do, and otherwise none is sooner.
+  claim every other: List<Span> {
+    if network.allows(other) and starts_from(other, floors) {
+      succeeds and is_no_later(result, other)
+    }
+  }
+
+  var timing = List<Span>()
+  for at, activity in network.timeline.activities {
+    invariant timing.size == at
+    invariant every done, span in timing {
+      floors[done] <= span.start
+        and span.end <= network.timeline.horizon
+        and span.duration() == network.timeline.activities[done].planned.duration()
+        and (not network.timeline.activities[done].is_fixed
+          or span == network.timeline.activities[done].planned)
+        and every other in network.waits[done] { timing[other].end <= span.start }
+    }
+
+    invariant every other: List<Span> {
+      if network.allows(other) and starts_from(other, floors) { is_no_later(timing, other) }
+    }
+
+    var start = last_end(timing, network.waits[at], floors[at])
+    if activity.is_fixed {
+      if start > activity.planned.start { fail Obstacle.contact(at) }
+      start = activity.planned.start
+    }
+
+    duration = activity.planned.duration()
+    if start > network.timeline.horizon - duration { fail Obstacle.horizon }
+    timing.push(Span { start, end: start + duration })
+  }
+
+  timing
+}
+
+// When the last of `others` ends, or the floor if that's later.
+fn last_end(timing: [Span], others: [Size], floor: Minutes) -> Minutes {
+  proved require every other in others { other < timing.size }
+  claim floor <= result and every other in others { timing[other].end <= result }
+  claim result == floor or any other in others { timing[other].end == result }
+
+  var last = floor
+  for other in others { last = max(last, timing[other].end) }
+  last
+}
+
+// The allowed timing in which everything starts as early as it can.
+pub fn earliest(network: Network) -> List<Span> {
+  claim network.allows(result)
+  claim every other: List<Span> {
+    if network.allows(other) { is_no_later(result, other) }
+  }
+
+  soonest(network, List.filled(network.waits.size, Minutes(0))) catch _ {
+    panic("the original timeline is always allowed")
+  }
+}
+
+// The allowed timing in which everything starts as late as it can.
+pub fn latest(network: Network) -> List<Span> {
+  claim network.allows(result)
+  claim every other: List<Span> {
+    if network.allows(other) { is_no_later(other, result) }
+  }
+
+  activities = network.timeline.activities
+  var timing = activities.map(activity => {
+    if activity.is_fixed {
+      activity.planned
+    } else {
+      activity.planned.ending_at(network.timeline.horizon)
+    }
+  })
+
+  for at in reverse 0..activities.size {
+    invariant bounds_every_timing(network, timing)
+    invariant every done in at..activities.size {
+      every other in network.waits[done] { timing[other].end <= timing[done].start }
+    }
+
+    start = timing[at].start
+    for step, other in network.waits[at] {
+      invariant bounds_every_timing(network, timing) and timing[at].start == start
+      invariant every done in at + 1..activities.size {
+        every each in network.waits[done] { timing[each].end <= timing[done].start }
+      }
+
+      invariant every each in network.waits[at][..step] { timing[each].end <= start }
+
+      if timing[other].end > start { timing[other] = timing[other].ending_at(start) }
+    }
+  }
+
+  timing
+}
+
+// The timing is allowed, apart from its waits, and no allowed timing ends anything later.
+spec fn bounds_every_timing(network: Network, timing: [Span]) -> Bool {
+  timing.size == network.waits.size
+    and (every at, activity in network.timeline.activities {
+      activity.planned.end <= timing[at].end <= network.timeline.horizon
+        and timing[at].duration() == activity.planned.duration()
+        and (not activity.is_fixed or timing[at] == activity.planned)
+    })
+    and every other: List<Span> {
+      if network.allows(other) {
+        every at, span in timing { other[at].end <= span.end }
+      }
+    }
+}
