@@ -74,3 +74,30 @@ pub proof fn no_circle(network: Network, path: [Size]) {
 
   if path.size > 2 { no_circle(network, path[..path.size - 1]) }
 }
+
+// However the waits are obeyed, `first` ends before `second` starts.
+pub spec fn precedes(waits: Waits, first: Size, second: Size) -> Bool {
+  first < waits.size and second < waits.size and every timing: List<Span> {
+    if obeys(waits, timing) { timing[first].end <= timing[second].start }
+  }
+}
+
+// Marks what the activity at `at` waits for, directly or through others. It only looks back as far
+// as `first`, so mark 0 is for that activity.
+pub fn mark_awaited(waits: Waits, first: Size, at: Size) -> List<Bool> {
+  require first <= at < waits.size
+  claim result.size == at - first
+  claim every offset, is_marked in result {
+    if is_marked { precedes(waits, first + offset, at) }
+  }
+
+  var marks = List.filled(at - first, false)
+  for waiter in reverse first + 1..at + 1 {
+    if waiter < at and not marks[waiter - first] { continue }
+    for other in waits[waiter] {
+      if other >= first { marks[other - first] = true }
+    }
+  }
+
+  marks
+}

@@ -36,6 +36,8 @@ pub fn Span.duration(self) -> Int { @end - @start }
 
 pub fn Span.ending_at(self, end: Minutes) -> Span { Span { start: end - @duration(), end } }
 
+pub fn Activity.units_of(self, equipment: Size) -> Int { @uses.get(equipment) else 0 }
+
 // The activities have to be in order of their planned starts.
 pub fn Timeline.new(
   horizon: Minutes,

@@ -1,0 +1,103 @@
+// A network whose waits keep the equipment within its limits. The threads are the evidence: a unit
+// that's passed along a line of activities, each waiting for the last, is never in two places.
+import ./network { Network, Waits, mark_awaited, obeys, precedes }
+import ./timeline { Activity, Span, Units }
+
+part proofs/plan
+
+// Some units of one kind of equipment, and the activities that use them all, in turn.
+pub data Thread { units: Units, activities: List<Size> }
+
+pub type Plan { pub readonly network: Network, pub readonly threads: List<List<Thread>> }
+  // **Any timing that obeys the waits stays within every equipment limit.**
+  claim every kind in 0..@network.timeline.equipment.size { stays_within_limit(@network, kind) }
+
+pub spec fn stays_within_limit(network: Network, kind: Size) -> Bool {
+  kind < network.timeline.equipment.size and every timing: List<Span> {
+    every minute: Int {
+      if obeys(network.waits, timing) {
+        units_in_use(network.timeline.activities, kind, timing, minute)
+          <= network.timeline.equipment[kind].units
+      }
+    }
+  }
+}
+
+pub spec fn units_in_use(activities: [Activity], kind: Size, timing: [Span], minute: Int) -> Int {
+  range_list(0, activities.size).sum(at => {
+    if is_running(timing, at, minute) { activities[at].uses.get(kind) else 0 } else { 0 }
+  })
+}
+
+pub spec fn is_running(timing: [Span], at: Int, minute: Int) -> Bool {
+  0 <= at < timing.size and timing[at].start <= minute < timing[at].end
+}
+
+// Takes a list of threads for each kind of equipment. Returns none unless they show that the waits
+// are enough.
+pub fn Plan.checked(take network: Network, take threads: List<List<Thread>>) -> Plan? {
+  claim if result is some(plan) { identical(plan.network, old network) }
+
+  if threads.size != network.timeline.equipment.size { return none }
+  for kind, of_kind in threads {
+    invariant every done in 0..kind { stays_within_limit(network, done) }
+
+    if not are_sound(network, kind, of_kind) { return none }
+  }
+
+  Plan { network, threads }
+}
+
+// The threads have no more units than there are, each is in order, and together they give every
+// activity just what it uses.
+fn are_sound(network: Network, kind: Size, threads: [Thread]) -> Bool {
+  require kind < network.timeline.equipment.size
+  claim if result { stays_within_limit(network, kind) }
+
+  var spare: Int = network.timeline.equipment[kind].units
+  var given = List.filled(network.waits.size, 0)
+  for done, thread in threads {
+    invariant 0
+      <= spare
+      == network.timeline.equipment[kind].units - threads[..done].sum(each => each.units)
+    invariant every each in threads[..done] { is_chain(network.waits, each.activities) }
+    invariant given.size == network.waits.size
+    invariant every at, units in given { units == units_given(threads[..done], at) }
+
+    if thread.units > spare or not is_in_order(network.waits, thread.activities) { return false }
+    spare -= thread.units
+    give(edit given, thread)
+  }
+
+  for at, activity in network.timeline.activities {
+    if given[at] != activity.units_of(kind) { return false }
+  }
+
+  proof threads_keep_limit(network, kind, threads)
+  true
+}
+
+fn give(edit given: [Int], thread: Thread) {
+  proved require is_rising(thread.activities)
+  claim every at, units in given {
+    units == (old given)[at] + if is_on(thread, at) { thread.units } else { 0 }
+  }
+
+  for at in thread.activities { given[at] += thread.units }
+}
+
+// Each activity waits for the one before it, directly or through others.
+fn is_in_order(waits: Waits, activities: [Size]) -> Bool {
+  claim if result { is_chain(waits, activities) and is_rising(activities) }
+
+  for step, at in activities {
+    if at >= waits.size { return false }
+    if step == 0 { continue }
+
+    previous = activities[step - 1]
+    if previous >= at { return false }
+    if not waits[at].has(previous) and not mark_awaited(waits, previous, at)[0] { return false }
+  }
+
+  true
+}

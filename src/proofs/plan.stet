@@ -1,0 +1,126 @@
+// Why sound threads keep equipment within its limit. At any minute, at most one activity of a
+// thread is running, so those that are running have been given at most all the threads' units.
+part of plan
+
+spec fn is_rising(activities: [Size]) -> Bool {
+  every later in 0..activities.size {
+    every earlier in 0..later { activities[earlier] < activities[later] }
+  }
+}
+
+spec fn is_chain(waits: Waits, activities: [Size]) -> Bool {
+  every step in 1..activities.size { precedes(waits, activities[step - 1], activities[step]) }
+}
+
+spec fn is_on(thread: Thread, at: Int) -> Bool {
+  any each in thread.activities { each == at }
+}
+
+spec fn units_given(threads: [Thread], at: Int) -> Int {
+  threads.sum(thread => if is_on(thread, at) { thread.units } else { 0 })
+}
+
+// How many units the first `count` activities are using from these threads.
+spec fn given_and_running(threads: [Thread], timing: [Span], minute: Int, count: Size) -> Int {
+  range_list(0, count)
+    .sum(at => if is_running(timing, at, minute) { units_given(threads, at) } else { 0 })
+}
+
+spec fn running_on(thread: Thread, timing: [Span], minute: Int, count: Size) -> Int {
+  range_list(0, count).sum(at => {
+    if is_running(timing, at, minute) and is_on(thread, at) { thread.units } else { 0 }
+  })
+}
+
+proof fn chain_is_in_turn(
+  waits: Waits,
+  chain: [Size],
+  timing: List<Span>,
+  earlier: Int,
+  later: Int,
+) {
+  require obeys(waits, timing), is_chain(waits, chain), 0 <= earlier < later < chain.size
+  claim chain[earlier] < timing.size and chain[later] < timing.size
+  claim timing[chain[earlier]].end <= timing[chain[later]].start
+
+  prove precedes(waits, chain[later - 1], chain[later])
+
+  if earlier < later - 1 { chain_is_in_turn(waits, chain, timing, earlier, later - 1) }
+}
+
+proof fn one_runs_at_a_time(
+  waits: Waits,
+  thread: Thread,
+  timing: List<Span>,
+  minute: Int,
+  count: Size,
+) {
+  require obeys(waits, timing), is_chain(waits, thread.activities)
+  claim running_on(thread, timing, minute, count) <= thread.units
+
+  chain = thread.activities
+  prove every later in 0..chain.size {
+    every earlier in 0..later {
+      not (is_running(timing, chain[earlier], minute) and is_running(timing, chain[later], minute))
+    }
+  } by {
+    chain_is_in_turn(waits, chain, timing, earlier, later)
+  }
+
+  if count > 0 {
+    one_runs_at_a_time(waits, thread, timing, minute, count - 1)
+    if is_running(timing, count - 1, minute) and is_on(thread, count - 1) {
+      prove every at in 0..count - 1 { not (is_running(timing, at, minute) and is_on(thread, at)) }
+      prove running_on(thread, timing, minute, count - 1) == 0
+    }
+  }
+}
+
+proof fn threads_bound_use(
+  waits: Waits,
+  threads: [Thread],
+  timing: List<Span>,
+  minute: Int,
+  count: Size,
+) {
+  require obeys(waits, timing)
+  require every thread in threads { is_chain(waits, thread.activities) }
+  claim given_and_running(threads, timing, minute, count) <= threads.sum(thread => thread.units)
+
+  if threads.last() is some(last) {
+    rest = threads[..threads.size - 1]
+    threads_bound_use(waits, rest, timing, minute, count)
+    one_runs_at_a_time(waits, last, timing, minute, count)
+    prove every at in 0..count {
+      units_given(threads, at)
+        == units_given(rest, at) + if is_on(last, at) { last.units } else { 0 }
+    }
+
+    prove given_and_running(threads, timing, minute, count)
+      == given_and_running(rest, timing, minute, count) + running_on(last, timing, minute, count)
+  }
+}
+
+proof fn threads_keep_limit(network: Network, kind: Size, threads: [Thread]) {
+  require kind < network.timeline.equipment.size
+  require threads.sum(thread => thread.units) <= network.timeline.equipment[kind].units
+  require every thread in threads { is_chain(network.waits, thread.activities) }
+  require every at, activity in network.timeline.activities {
+    units_given(threads, at) == (activity.uses.get(kind) else 0)
+  }
+
+  claim stays_within_limit(network, kind)
+
+  activities = network.timeline.activities
+  prove every timing: List<Span> {
+    every minute: Int {
+      if obeys(network.waits, timing) {
+        units_in_use(activities, kind, timing, minute) <= network.timeline.equipment[kind].units
+      }
+    }
+  } by {
+    threads_bound_use(network.waits, threads, timing, minute, activities.size)
+    prove units_in_use(activities, kind, timing, minute)
+      == given_and_running(threads, timing, minute, activities.size)
+  }
+}
