@@ -1,9 +1,11 @@
 // slip FILE
 //
-// Reads a timeline, and lists its activities.
+// Reads a timeline, chooses its waits, and prints how far each activity can slip.
 import cli
 import io
 import system
+import ./report
+import ./threading
 import ./timeline_file
 
 // Chooses which activities have to wait for which, so that a timeline can slip.
@@ -24,7 +26,11 @@ fn run(options: Options) {
     fail Failure { exit_code: 1, message: e.message }
   }
 
-  output = timeline.activities.map(activity => "{activity.name}\n").join("")
+  plan = threading.make_plan(timeline) catch overload {
+    fail Failure { exit_code: 1, message: report.overload_message(timeline, overload) }
+  }
+
+  output = [report.windows_table(plan.network), report.threads_table(plan)].join("\n")
   io.write_stdout(output) catch e {
     fail Failure { exit_code: 3, message: "the output is incomplete: {e}" }
   }

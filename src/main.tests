@@ -2,14 +2,15 @@
 import server/scenarios { CommandResult, run_command }
 
 const orbit: [u8] = embed "../examples/orbit.json"
+const orbit_report: [u8] = embed "../examples/orbit.txt"
 
 fn with_tool(scene: fn()) {
   scenarios.run(main, autostart: false, files: [("orbit.json", orbit.utf8_lossy())], scene)
 }
 
-test "the example is read" with scenarios {
+test "the example's report" with scenarios {
   with_tool(() => {
-    expect run_command("orbit.json").stdout.starts_with("warm-camera\n")
+    expect run_command("orbit.json") == CommandResult { stdout: orbit_report.utf8_lossy() }
   })
 }
 
@@ -22,6 +23,17 @@ test "a file that's missing or makes no sense is refused" with scenarios {
     expect run_command("-", input: input) == CommandResult {
       exit_code: 1,
       stderr: "slip: \"a\" ends after the horizon, which is minute 1\n",
+    }
+  })
+}
+
+test "a timeline that overloads its equipment is refused" with scenarios {
+  with_tool(() => {
+    input = orbit.utf8_lossy().replace(`"antenna": 2, "heater": 2`, `"antenna": 2, "heater": 1`)
+    expect run_command("-", input: input) == CommandResult {
+      exit_code: 1,
+      stderr: `slip: "heater" has 1 unit, but at minute 0 "warm-camera" uses 1, "warm-tanks" uses 1`
+        + "\n",
     }
   })
 }

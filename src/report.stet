@@ -1,0 +1,69 @@
+// What the command prints.
+import unicode
+import ./network { Network }
+import ./plan { Plan }
+import ./threading { Overload }
+import ./timeline { Timeline }
+import ./windows
+
+pub fn windows_table(network: Network) -> Text {
+  earliest = windows.earliest(network)
+  latest = windows.latest(network)
+  var rows: List<List<Text>> = [
+    ["Activity", "Planned", "Earliest", "Latest", "Can slip", "Waits for"],
+  ]
+  for at, activity in network.timeline.activities {
+    rows.push([
+      activity.name,
+      "{activity.planned.start}",
+      "{earliest[at].start}",
+      "{latest[at].start}",
+      if activity.is_fixed { "fixed" } else { "{latest[at].start - activity.planned.start}" },
+      names(network.timeline, network.waits[at].sorted()).join(", "),
+    ])
+  }
+
+  unicode.format_table(rows, [:left, :right, :right, :right, :right])
+}
+
+pub fn threads_table(plan: Plan) -> Text {
+  timeline = plan.network.timeline
+  var rows: List<List<Text>> = [["Equipment", "Unit", "Used in turn by"]]
+  for kind, equipment in timeline.equipment {
+    var listed = 0
+    for thread in plan.threads[kind] {
+      first = listed + 1
+      listed += thread.units
+      rows.push([
+        equipment.name,
+        if first == listed { "{first}" } else { "{first}-{listed}" },
+        if thread.activities.is_empty() {
+          "(spare)"
+        } else {
+          names(timeline, thread.activities).join(" > ")
+        },
+      ])
+    }
+  }
+
+  unicode.format_table(rows, [])
+}
+
+pub fn overload_message(timeline: Timeline, overload: Overload) -> Text {
+  equipment = timeline.equipment[overload.kind]
+  minute = timeline.activities[overload.activity].planned.start
+  var users = List<Text>()
+  for activity in timeline.activities {
+    if activity.uses.get(overload.kind) is some(units)
+        and activity.planned.start <= minute < activity.planned.end {
+      users.push("\"{activity.name}\" uses {units}")
+    }
+  }
+
+  limit = equipment.units.with_noun("unit", "units")
+  "\"{equipment.name}\" has {limit}, but at minute {minute} {users.join(", ")}"
+}
+
+fn names(timeline: Timeline, activities: [Size]) -> List<Text> {
+  activities.map(at => timeline.activities[at].name)
+}

@@ -1,0 +1,32 @@
+import ./samples { contact, task, timeline_of }
+import ./threading { make_plan }
+
+test "each activity has its window and its waits" {
+  plan =
+    make_plan(timeline_of(100, [1], [task(5, 15, [1]), contact(20, 30, [1]), task(40, 50, [1])]))
+  expect windows_table(plan.network) == """
+    Activity  Planned  Earliest  Latest  Can slip  Waits for
+    at-5            5         0      10         5
+    at-20          20        20      20     fixed  at-5
+    at-40          40        30      90        50  at-20
+
+    """
+}
+
+test "units that go through the same activities share a line" {
+  plan = make_plan(timeline_of(100, [6, 1], [task(5, 15, [3]), task(20, 30, [1], after: [0])]))
+  expect threads_table(plan) == """
+    Equipment  Unit  Used in turn by
+    kit-0      1     at-5 > at-20
+    kit-0      2-3   at-5
+    kit-0      4-6   (spare)
+    kit-1      1     (spare)
+
+    """
+}
+
+test "an overload names what's using the equipment at that minute" {
+  timeline = timeline_of(100, [2], [task(0, 5, [1]), task(1, 9, [1]), task(2, 9), task(5, 9, [2])])
+  expect overload_message(timeline, Overload { kind: 0, activity: 3 })
+    == `"kit-0" has 2 units, but at minute 5 "at-1" uses 1, "at-5" uses 2`
+}
