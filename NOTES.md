@@ -21,3 +21,5 @@
 ## Other rules
 - Activities are listed by planned start, and in the file's order where they start together.
 - A unit that's released at one minute can be taken at that same minute.
+- Each sample delay is tried by itself, on the original timeline.
+- A delay that runs into several things names just the first that's listed.

@@ -21,3 +21,15 @@ heater     2     warm-tanks > trim-burn > warm-battery
 console    1     warm-camera > take-images > dump-logs
 console    2     ranging > north-pass > send-images
 console    3     load-commands > trim-burn > check-orbit > south-pass
+
+Starts late    By  With the new waits
+warm-camera    30  moves 2 others, 40 min in all
+warm-tanks     40  moves 1 other, 5 min in all
+ranging        25  moves nothing else
+take-images    30  moves nothing else
+load-commands  20  moves 1 other, 5 min in all
+bake-sensor    50  moves 1 other, 35 min in all
+trim-burn      20  moves 2 others, 15 min in all
+send-images    40  moves nothing else
+check-orbit    25  moves nothing else
+warm-battery   40  moves nothing else

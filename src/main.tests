@@ -37,3 +37,17 @@ test "a timeline that overloads its equipment is refused" with scenarios {
     }
   })
 }
+
+test "delays can be chosen" with scenarios {
+  with_tool(() => {
+    lines = run_command("orbit.json --delay ranging=35 --delay ranging=36").stdout
+      .lines()
+      .map(line => "{line}")
+    expect lines.count(
+      line => line.starts_with("ranging  ") and line.contains("moves nothing else")
+    ) == 1
+    expect lines.count(line => line.contains("36  would miss north-pass")) == 1
+    expect run_command("orbit.json --delay nap=5")
+      == CommandResult { exit_code: 2, stderr: "slip: --delay nap=5: no activity has that name\n" }
+  })
+}

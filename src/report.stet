@@ -1,5 +1,6 @@
 // What the command prints.
 import unicode
+import ./delays { Delay }
 import ./network { Network }
 import ./plan { Plan }
 import ./threading { Overload }
@@ -47,6 +48,28 @@ pub fn threads_table(plan: Plan) -> Text {
   }
 
   unicode.format_table(rows, [])
+}
+
+pub fn delays_table(network: Network, samples: [Delay]) -> Text {
+  var rows: List<List<Text>> = [["Starts late", "By", "With the new waits"]]
+  for delay in samples {
+    name = network.timeline.activities[delay.activity].name
+    rows.push([name, "{delay.minutes}", outcome(network, delay)])
+  }
+
+  unicode.format_table(rows, [:left, :right])
+}
+
+fn outcome(network: Network, delay: Delay) -> Text {
+  spread = delays.spread(network, delay) catch obstacle {
+    return match obstacle {
+      :contact(at) => "would miss {network.timeline.activities[at].name}"
+      :horizon => "would pass the horizon"
+    }
+  }
+
+  if spread.moved == 0 { return "moves nothing else" }
+  "moves {spread.moved.with_noun("other", "others")}, {spread.minutes} min in all"
 }
 
 pub fn overload_message(timeline: Timeline, overload: Overload) -> Text {

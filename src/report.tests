@@ -30,3 +30,17 @@ test "an overload names what's using the equipment at that minute" {
   expect overload_message(timeline, Overload { kind: 0, activity: 3 })
     == `"kit-0" has 2 units, but at minute 5 "at-1" uses 1, "at-5" uses 2`
 }
+
+test "each delay says what it moves, or what it runs into" {
+  activities = [task(0, 10, [1]), task(10, 20, [1]), contact(30, 40, [1]), task(50, 60)]
+  samples =
+    [(0, 4), (1, 4), (0, 11), (3, 41)].map(((activity, minutes)) => Delay { activity, minutes })
+  expect delays_table(make_plan(timeline_of(100, [1], activities)).network, samples) == """
+    Starts late  By  With the new waits
+    at-0          4  moves 1 other, 4 min in all
+    at-10         4  moves nothing else
+    at-0         11  would miss at-30
+    at-50        41  would pass the horizon
+
+    """
+}

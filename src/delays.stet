@@ -1,0 +1,81 @@
+// Sample delays, and how far they spread.
+import ./network { Network }
+import ./timeline { Minutes, Span, Timeline }
+import ./windows { Obstacle, is_no_later }
+
+pub data Delay { activity: Size, minutes: Minutes }
+
+// How many other activities a delay moves, and by how many minutes in all.
+pub data Spread { moved: Size, minutes: i128 }
+
+pub data InvalidDelay { message: Text }
+
+const sample_count = 10
+
+// Reads a delay such as "trim-burn=15".
+pub fn parse(timeline: Timeline, text: Str) -> Delay {
+  (name, some(digits)) = text.cut_last('=') else fail invalid(text, "expected NAME=MINUTES")
+  number = digits.to_int() else fail invalid(text, "expected a whole number of minutes")
+  minutes = Minutes.of(number) else fail invalid(text, "a delay can't be negative")
+  activity = timeline.activities.find_where(each => each.name == name)
+    else fail invalid(text, "no activity has that name")
+  Delay { activity, minutes }
+}
+
+fn invalid(text: Str, problem: Str) -> InvalidDelay {
+  InvalidDelay { message: "--delay {text}: {problem}" }
+}
+
+// Takes activities evenly from those that can move, and makes each late by its own duration.
+pub fn samples(timeline: Timeline) -> List<Delay> {
+  var movable = List<Delay>()
+  for at, activity in timeline.activities {
+    if not activity.is_fixed {
+      movable.push(Delay { activity: at, minutes: activity.planned.duration() })
+    }
+  }
+
+  count = min(movable.size, sample_count)
+  List.filled_by(count, sample => movable[sample * movable.size / count])
+}
+
+// The delayed activity is at least that late, and nothing starts before it was planned to.
+pub spec fn has_delay(timeline: Timeline, timing: [Span], delay: Delay) -> Bool {
+  timing.size == timeline.activities.size and every at, activity in timeline.activities {
+    timing[at].start
+      >= activity.planned.start + if at == delay.activity { delay.minutes } else { 0 }
+  }
+}
+
+// Starts one activity late, and pushes back whatever has to wait for it.
+pub fn timing_after(network: Network, delay: Delay) -> List<Span> {
+  require delay.activity < network.timeline.activities.size
+  claim if succeeds {
+    network.allows(result) and has_delay(network.timeline, result, delay)
+  }
+
+  // It's only refused if no timing has room for it, and nothing moves further than it has to.
+  claim every other: List<Span> {
+    if network.allows(other) and has_delay(network.timeline, other, delay) {
+      succeeds and is_no_later(result, other)
+    }
+  }
+
+  var floors: List<Minutes> = network.timeline.activities.map(activity => activity.planned.start)
+  floors[delay.activity] =
+    floors[delay.activity].checked_add(delay.minutes) else fail Obstacle.horizon
+  windows.soonest(network, floors)
+}
+
+pub fn spread(network: Network, delay: Delay) -> Spread {
+  var moved = 0, minutes: i128 = 0
+  for at, span in timing_after(network, delay) {
+    late_by = span.start - network.timeline.activities[at].planned.start
+    if at != delay.activity and late_by > 0 {
+      moved += 1
+      minutes += late_by
+    }
+  }
+
+  Spread { moved, minutes }
+}
