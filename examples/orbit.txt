@@ -22,14 +22,18 @@ console    1     warm-camera > take-images > dump-logs
 console    2     ranging > north-pass > send-images
 console    3     load-commands > trim-burn > check-orbit > south-pass
 
-Starts late    By  With the new waits
-warm-camera    30  moves 2 others, 40 min in all
-warm-tanks     40  moves 1 other, 5 min in all
-ranging        25  moves nothing else
-take-images    30  moves nothing else
-load-commands  20  moves 1 other, 5 min in all
-bake-sensor    50  moves 1 other, 35 min in all
-trim-burn      20  moves 2 others, 15 min in all
-send-images    40  moves nothing else
-check-orbit    25  moves nothing else
-warm-battery   40  moves nothing else
+In all    New waits  Old waits
+Waits            13         48
+Can slip        780        375
+
+Starts late    By  New waits                      Old waits
+warm-camera    30  moves 2 others, 40 min in all  would miss north-pass
+warm-tanks     40  moves 1 other, 5 min in all    moves 3 others, 60 min in all
+ranging        25  moves nothing else             would miss north-pass
+take-images    30  moves nothing else             would miss north-pass
+load-commands  20  moves 1 other, 5 min in all    would miss north-pass
+bake-sensor    50  moves 1 other, 35 min in all   moves 1 other, 35 min in all
+trim-burn      20  moves 2 others, 15 min in all  moves 4 others, 40 min in all
+send-images    40  moves nothing else             would miss south-pass
+check-orbit    25  moves nothing else             moves 1 other, 10 min in all
+warm-battery   40  moves nothing else             moves nothing else

@@ -1,10 +1,13 @@
-// slip FILE [--delay NAME=MINUTES]...
+// slip FILE [--delay NAME=MINUTES]... [--no-compare]
 //
-// Reads a timeline, chooses its waits, and prints how far each activity can slip.
+// Reads a timeline, chooses its waits, and prints how far each activity can slip, and how
+// delays spread compared with the old Python module.
 import cli
 import io
 import system
 import ./delays { Delay }
+import ./network { Network }
+import ./old_module
 import ./report
 import ./threading
 import ./timeline { Timeline }
@@ -14,6 +17,7 @@ import ./timeline_file
 data Options {
   file: cli.FileOrDash,  // the timeline, as JSON, or - for standard input
   delays: List<Text>,    // try starting this activity late, in place of the usual samples
+  no_compare: Bool,      // leave out the old module, which is slow on a long timeline
 }
 
 Options is cli.Cli { file as "FILE", delays as "--delay NAME=MINUTES" }
@@ -24,6 +28,15 @@ fn choose_delays(timeline: Timeline, asked: [Text]) -> List<Delay> {
   if asked.is_empty() { return delays.samples(timeline) }
   asked.map(text => delays.parse(timeline, text)) catch e {
     fail Failure { exit_code: 2, message: e.message }
+  }
+}
+
+fn ask_old_module(timeline: Timeline) -> Network {
+  old_module.frozen_network(timeline) catch e {
+    fail Failure {
+      exit_code: 3,
+      message: "the old module failed, which --no-compare avoids: {e.reason}",
+    }
   }
 }
 
@@ -41,12 +54,8 @@ fn run(options: Options) {
     fail Failure { exit_code: 1, message: report.overload_message(timeline, overload) }
   }
 
-  tables = [
-    report.windows_table(plan.network),
-    report.threads_table(plan),
-    report.delays_table(plan.network, samples),
-  ]
-  io.write_stdout(tables.join("\n")) catch e {
+  frozen = if options.no_compare { none } else { some(ask_old_module(timeline)) }
+  io.write_stdout(report.full(plan, frozen, samples)) catch e {
     fail Failure { exit_code: 3, message: "the output is incomplete: {e}" }
   }
 }

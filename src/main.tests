@@ -51,3 +51,10 @@ test "delays can be chosen" with scenarios {
       == CommandResult { exit_code: 2, stderr: "slip: --delay nap=5: no activity has that name\n" }
   })
 }
+
+test "the comparison can be left out" with scenarios {
+  with_tool(() => {
+    output = run_command("orbit.json --no-compare").stdout
+    expect output.contains("New waits") and not output.contains("Old waits")
+  })
+}

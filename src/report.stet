@@ -7,7 +7,21 @@ import ./threading { Overload }
 import ./timeline { Timeline }
 import ./windows
 
-pub fn windows_table(network: Network) -> Text {
+// If the old module's waits are given, the last two tables have them beside the new ones.
+pub fn full(plan: Plan, frozen: Network?, samples: [Delay]) -> Text {
+  var columns: List<Column> = [Column { heading: "New waits", network: plan.network }]
+  if frozen is some(network) { columns.push(Column { heading: "Old waits", network }) }
+
+  tables = [
+    windows_table(plan.network),
+    threads_table(plan),
+    totals_table(columns),
+    delays_table(plan.network.timeline, samples, columns),
+  ]
+  tables.join("\n")
+}
+
+fn windows_table(network: Network) -> Text {
   earliest = windows.earliest(network)
   latest = windows.latest(network)
   var rows: List<List<Text>> = [
@@ -27,7 +41,7 @@ pub fn windows_table(network: Network) -> Text {
   unicode.format_table(rows, [:left, :right, :right, :right, :right])
 }
 
-pub fn threads_table(plan: Plan) -> Text {
+fn threads_table(plan: Plan) -> Text {
   timeline = plan.network.timeline
   var rows: List<List<Text>> = [["Equipment", "Unit", "Used in turn by"]]
   for kind, equipment in timeline.equipment {
@@ -50,11 +64,33 @@ pub fn threads_table(plan: Plan) -> Text {
   unicode.format_table(rows, [])
 }
 
-pub fn delays_table(network: Network, samples: [Delay]) -> Text {
-  var rows: List<List<Text>> = [["Starts late", "By", "With the new waits"]]
+// A set of waits, and the heading of its column in the comparison.
+data Column { heading: Str, network: read Network }
+
+fn totals_table(columns: [Column]) -> Text {
+  rows: List<List<Text>> = [
+    ["In all"] + columns.map(column => "{column.heading}"),
+    ["Waits"] + columns.map(column => "{column.network.waits.sum(others => others.size)}"),
+    ["Can slip"] + columns.map(column => "{total_slip(column.network)}"),
+  ]
+
+  unicode.format_table(rows, [:left, :right, :right])
+}
+
+fn total_slip(network: Network) -> i128 {
+  var total: i128 = 0
+  for at, span in windows.latest(network) {
+    total += span.start - network.timeline.activities[at].planned.start
+  }
+
+  total
+}
+
+fn delays_table(timeline: Timeline, samples: [Delay], columns: [Column]) -> Text {
+  var rows: List<List<Text>> = [["Starts late", "By"] + columns.map(column => "{column.heading}")]
   for delay in samples {
-    name = network.timeline.activities[delay.activity].name
-    rows.push([name, "{delay.minutes}", outcome(network, delay)])
+    labels: List<Text> = [timeline.activities[delay.activity].name, "{delay.minutes}"]
+    rows.push(labels + columns.map(column => outcome(column.network, delay)))
   }
 
   unicode.format_table(rows, [:left, :right])

@@ -35,12 +35,26 @@ test "each delay says what it moves, or what it runs into" {
   activities = [task(0, 10, [1]), task(10, 20, [1]), contact(30, 40, [1]), task(50, 60)]
   samples =
     [(0, 4), (1, 4), (0, 11), (3, 41)].map(((activity, minutes)) => Delay { activity, minutes })
-  expect delays_table(make_plan(timeline_of(100, [1], activities)).network, samples) == """
-    Starts late  By  With the new waits
+  network = make_plan(timeline_of(100, [1], activities)).network
+  expect delays_table(network.timeline, samples, [Column { heading: "New waits", network }]) == """
+    Starts late  By  New waits
     at-0          4  moves 1 other, 4 min in all
     at-10         4  moves nothing else
     at-0         11  would miss at-30
     at-50        41  would pass the horizon
+
+    """
+}
+
+test "the totals set two networks side by side" {
+  timeline = timeline_of(30, [], [task(0, 10), task(10, 20)])
+  loose = Network.checked(timeline, [[], []]) else panic("refused")
+  tight = Network.checked(timeline, [[], [0]]) else panic("refused")
+  columns = [Column { heading: "New", network: loose }, Column { heading: "Old", network: tight }]
+  expect totals_table(columns) == """
+    In all    New  Old
+    Waits       0    1
+    Can slip   30   20
 
     """
 }

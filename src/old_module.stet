@@ -1,0 +1,27 @@
+// Asks the old Python module for its waits, to compare with. old_module.py answers the port.
+import glue
+import ./network { Network }
+import ./timeline { Timeline }
+
+pub data Booking { start: Int, end: Int, equipment: List<Text> }
+
+pub port OldModule {
+  // For each booking, the positions of those that it has to wait for.
+  freeze(bookings: [Booking]) readonly -> List<List<Size>> fails glue.LibraryError
+}
+
+pub data Unusable { reason: Text }
+
+// Nothing is proved about the Python, so its answer is checked like any other set of waits.
+pub fn frozen_network(timeline: Timeline) -> Network {
+  claim if succeeds { identical(result.timeline, timeline) }
+
+  bookings = timeline.activities.map(activity => Booking {
+    start: activity.planned.start,
+    end: activity.planned.end,
+    equipment: activity.uses.keys().map(kind => timeline.equipment[kind].name),
+  })
+
+  waits = OldModule.freeze(bookings) catch e { fail Unusable { reason: e.message } }
+  Network.checked(timeline, waits) else fail Unusable { reason: "its waits don't fit the timeline" }
+}
