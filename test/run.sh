@@ -18,8 +18,15 @@ expect_text() {
   grep -qF -- "$2" "$1" || { echo "expected '$2' in $1, but got: $(cat "$1")"; exit 1; }
 }
 
-expect_exit 0 "$PROGRAM" "$(dirname "$0")/../examples/orbit.json"
-expect_text out south-pass
+examples="$(dirname "$0")/../examples"
+expect_exit 0 "$PROGRAM" "$examples/orbit.json"
+diff "$examples/orbit.txt" out
+
+echo '{"horizon": 0, "equipment": {}, "activities": []}' | expect_exit 0 "$PROGRAM" -
+expect_text out 'Old waits'
+
+echo '{"horizon": 0,' | expect_exit 1 "$PROGRAM" -
+expect_text err 'must be JSON'
 
 expect_exit 2 "$PROGRAM" missing
 expect_text err 'no such file or folder'
