@@ -23,10 +23,6 @@ pub fn Network.checked(take timeline: Timeline, added: Waits) -> Network? {
   var waits = Waits()
   for at, activity in timeline.activities {
     invariant waits.size == at
-    invariant every done, others in waits { are_done_before(timeline.activities, others, done) }
-    invariant every done, others in waits {
-      every other in timeline.activities[done].after { others.has(other) }
-    }
 
     if not are_done_before(timeline.activities, added[at], at) { return none }
     own = Set.of(activity.after)

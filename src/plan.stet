@@ -40,8 +40,6 @@ pub fn Plan.checked(take network: Network, take threads: List<List<Thread>>) -> 
 
   if threads.size != network.timeline.equipment.size { return none }
   for kind, of_kind in threads {
-    invariant every done in 0..kind { stays_within_limit(network, done) }
-
     if not are_sound(network, kind, of_kind) { return none }
   }
 
@@ -57,11 +55,6 @@ fn are_sound(network: Network, kind: Size, threads: [Thread]) -> Bool {
   var spare: Int = network.timeline.equipment[kind].units
   var given = List.filled(network.waits.size, 0)
   for done, thread in threads {
-    invariant 0
-      <= spare
-      == network.timeline.equipment[kind].units - threads[..done].sum(each => each.units)
-    invariant every each in threads[..done] { is_chain(network.waits, each.activities) }
-    invariant given.size == network.waits.size
     invariant every at, units in given { units == units_given(threads[..done], at) }
 
     if thread.units > spare or not is_in_order(network.waits, thread.activities) { return false }

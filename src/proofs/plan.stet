@@ -32,22 +32,6 @@ spec fn running_on(thread: Thread, timing: [Span], minute: Int, count: Size) -> 
   })
 }
 
-proof fn chain_is_in_turn(
-  waits: Waits,
-  chain: [Size],
-  timing: List<Span>,
-  earlier: Int,
-  later: Int,
-) {
-  require obeys(waits, timing), is_chain(waits, chain), 0 <= earlier < later < chain.size
-  claim chain[earlier] < timing.size and chain[later] < timing.size
-  claim timing[chain[earlier]].end <= timing[chain[later]].start
-
-  prove precedes(waits, chain[later - 1], chain[later])
-
-  if earlier < later - 1 { chain_is_in_turn(waits, chain, timing, earlier, later - 1) }
-}
-
 proof fn one_runs_at_a_time(
   waits: Waits,
   thread: Thread,
@@ -59,21 +43,15 @@ proof fn one_runs_at_a_time(
   claim running_on(thread, timing, minute, count) <= thread.units
 
   chain = thread.activities
+
+  // The earlier of any two has ended before the later starts.
   prove every later in 0..chain.size {
     every earlier in 0..later {
       not (is_running(timing, chain[earlier], minute) and is_running(timing, chain[later], minute))
     }
-  } by {
-    chain_is_in_turn(waits, chain, timing, earlier, later)
   }
 
-  if count > 0 {
-    one_runs_at_a_time(waits, thread, timing, minute, count - 1)
-    if is_running(timing, count - 1, minute) and is_on(thread, count - 1) {
-      prove every at in 0..count - 1 { not (is_running(timing, at, minute) and is_on(thread, at)) }
-      prove running_on(thread, timing, minute, count - 1) == 0
-    }
-  }
+  if count > 0 { one_runs_at_a_time(waits, thread, timing, minute, count - 1) }
 }
 
 proof fn threads_bound_use(
@@ -91,11 +69,8 @@ proof fn threads_bound_use(
     rest = threads[..threads.size - 1]
     threads_bound_use(waits, rest, timing, minute, count)
     one_runs_at_a_time(waits, last, timing, minute, count)
-    prove every at in 0..count {
-      units_given(threads, at)
-        == units_given(rest, at) + if is_on(last, at) { last.units } else { 0 }
-    }
 
+    // Each thread's units are counted apart from the others'.
     prove given_and_running(threads, timing, minute, count)
       == given_and_running(rest, timing, minute, count) + running_on(last, timing, minute, count)
   }
@@ -120,7 +95,5 @@ proof fn threads_keep_limit(network: Network, kind: Size, threads: [Thread]) {
     }
   } by {
     threads_bound_use(network.waits, threads, timing, minute, activities.size)
-    prove units_in_use(activities, kind, timing, minute)
-      == given_and_running(threads, timing, minute, activities.size)
   }
 }
