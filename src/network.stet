@@ -46,7 +46,7 @@ pub spec fn obeys(waits: Waits, timing: [Span]) -> Bool {
 pub spec fn Network.allows(self, timing: [Span]) -> Bool {
   obeys(@waits, timing) and every at, activity in @timeline.activities {
     timing[at].end <= @timeline.horizon
-      and timing[at].duration() >= activity.planned.duration()
+      and timing[at].end - timing[at].start >= activity.planned.end - activity.planned.start
       and (not activity.is_fixed or timing[at] == activity.planned)
   }
 }
