@@ -1,3 +1,79 @@
 # slip
 
-Chooses which spacecraft activities have to wait for which, so that a timeline can slip.
+Takes a workable timeline of spacecraft activities and chooses which have to wait for which, so that
+the timeline can slip without overloading its antennas, heaters or consoles.
+
+The old Python module made every activity wait for all earlier users of its equipment. `slip` threads
+the activities through individual units instead, so each waits only for those that hand it a unit.
+It still calls the old module, to show the difference. legacy/freeze_order.py stands in for that
+module, which wasn't supplied.
+
+## Running it
+Building needs Python 3.11 or later and a C compiler. Keep tmp/main.foreign beside the program.
+
+    stet build
+    tmp/main examples/orbit.json
+    tmp/main examples/orbit.json --delay ranging=20 --delay trim-burn=45
+
+It prints four tables: each activity's earliest and latest start and its waits, each unit's users,
+the totals, and how sample delays spread. examples/orbit.txt has the whole report. In part:
+
+    Activity       Planned  Earliest  Latest  Can slip  Waits for
+    north-pass          70        70      70     fixed  ranging
+    trim-burn           75        40     135        60  warm-tanks, load-commands
+
+    In all    New waits  Old waits
+    Waits            13         48
+    Can slip        780        375
+
+    Starts late    By  New waits                      Old waits
+    warm-tanks     40  moves 1 other, 5 min in all    moves 3 others, 60 min in all
+    ranging        25  moves nothing else             would miss north-pass
+
+"Can slip" is the latest start less the planned one. Activities that wait for one another share that
+room. With no `--delay`, up to ten activities from across the timeline are each tried late by their
+own duration.
+
+The old module's waits grow with the square of the timeline: 10,000 activities take about 8 seconds
+and 600 MB. With `--no-compare`, which leaves it out, 100,000 take a second or two.
+
+It exits with 1 if the timeline is invalid or is overloaded already, 2 for a wrong option or a file
+that can't be read, and 3 if the old module fails or the output can't be written.
+
+## The timeline
+A JSON file, or `-` for standard input. Times are whole minutes from 0, and everything has to end by
+`horizon`. `equipment` says how many units there are of each kind.
+
+    {
+      "horizon": 120,
+      "equipment": {"antenna": 2, "heater": 1},
+      "activities": [
+        {"name": "warm", "start": 0, "duration": 30, "uses": {"heater": 1}},
+        {"name": "pass", "start": 60, "duration": 20, "uses": {"antenna": 1},
+         "after": ["warm"], "fixed": true}
+      ]
+    }
+
+Names are unique, and an activity lasts at least a minute. The other three fields are optional: `uses`
+gives the units that it holds throughout, `after` names what it has to follow whatever the equipment,
+and `fixed` marks a contact that can't move.
+
+## What's proved
+The search for waits isn't proved. Its answer is checked on every run, and the program panics sooner
+than print one that fails. Of any waits that pass the check, it's proved that:
+- Any timing that obeys them stays within every equipment limit, even if activities run long.
+- The original timeline is allowed, every `after` is kept, and the waits never form a circle.
+
+It's also proved that:
+- The earliest starts together are an allowed timing, and so are the latest. Fixed contacts keep their
+  times in both, and no allowed timing starts anything outside them.
+- The timing after a delay obeys the waits, moves no fixed contact and moves nothing further than it
+  has to. A delay is only refused if there's no such timing.
+
+## What's only tested
+- That every workable timeline gets waits, and only an overloaded one is refused as such.
+- That each new wait is one of the old module's, so no window is narrower and no delay spreads further.
+- That no added wait follows from the others. They may not be the fewest possible.
+- Reading the file, counting what a delay moves, naming what it runs into, and printing.
+- The Python. Each run checks that its waits allow the original timeline, and it runs in a sandbox
+  with no access to your files or the network.
