@@ -22,6 +22,6 @@
 - Activities are listed by planned start, and in the file's order where they start together.
 - A unit that's released at one minute can be taken at that same minute.
 - Each sample delay is tried by itself, on the original timeline.
-- A delay that runs into several things names just the first that's listed.
+- A delay that runs into several things names just one of them.
 - The totals count each `after`, and every wait that the old module gives, even one that follows
   from its others.
