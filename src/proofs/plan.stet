@@ -94,6 +94,12 @@ proof fn threads_keep_limit(network: Network, kind: Size, threads: [Thread]) {
       }
     }
   } by {
-    threads_bound_use(network.waits, threads, timing, minute, activities.size)
+    if obeys(network.waits, timing) {
+      threads_bound_use(network.waits, threads, timing, minute, activities.size)
+
+      // The activities use just what the threads give them.
+      prove units_in_use(activities, kind, timing, minute)
+        == given_and_running(threads, timing, minute, activities.size)
+    }
   }
 }
