@@ -16,20 +16,54 @@ pub type Network { pub readonly timeline: Timeline, pub readonly waits: Waits }
 // Adds waits to the timeline's own. Returns none unless each is for an activity that's listed
 // earlier and is planned to end in time.
 pub fn Network.checked(take timeline: Timeline, added: Waits) -> Network? {
-  claim if result is some(network) { identical(network.timeline, old timeline) }
+  claim (result is not none) == fit(old timeline, added)
+  claim if result is some(network) {
+    identical(network.timeline, old timeline) and network.is_made_of(added)
+  }
 
   if added.size != timeline.activities.size { return none }
 
   var waits = Waits()
   for at, activity in timeline.activities {
     invariant waits.size == at
+    invariant every done, others in waits {
+      are_merged(others, timeline.activities[done].after, added[done])
+    }
 
     if not are_done_before(timeline.activities, added[at], at) { return none }
     own = Set.of(activity.after)
+    proof filter_same(
+      added[at],
+      other => not own.has(other),
+      other => not activity.after.has(other),
+    )
     waits.push(activity.after + added[at].filter(other => not own.has(other)))
   }
 
   Network { timeline, waits }
+}
+
+pub spec fn fit(timeline: Timeline, waits: Waits) -> Bool {
+  waits.size == timeline.activities.size and every at, others in waits {
+    every other in others {
+      other < at and timeline.activities[other].planned.end <= timeline.activities[at].planned.start
+    }
+  }
+}
+
+// It has every one of these waits and the timeline's own, and no others.
+pub spec fn Network.is_made_of(self, added: Waits) -> Bool {
+  added.size == @waits.size and every at, others in @waits {
+    are_merged(others, @timeline.activities[at].after, added[at])
+  }
+}
+
+// The totals count the waits, so one that's in both lists mustn't be there twice.
+pub spec fn are_merged(all: [Size], own: [Size], added: [Size]) -> Bool {
+  (every other in own { all.has(other) })
+    and (every other in added { all.has(other) })
+    and (every other in all { own.has(other) or added.has(other) })
+    and all.size == own.size + added.count(other => not own.has(other))
 }
 
 // A timing has a span for each activity.

@@ -16,12 +16,25 @@ pub data Unusable { reason: Text }
 pub fn frozen_network(timeline: Timeline) -> Network {
   claim if succeeds { identical(result.timeline, timeline) }
 
+  // It's asked about the planned times.
+  claim before OldModule.freeze(asked) {
+    asked.size == timeline.activities.size and every at, activity in timeline.activities {
+      asked[at].start == activity.planned.start and asked[at].end == activity.planned.end
+    }
+  }
+
+  // The waits are just those that it gave, along with the timeline's own.
+  claim if succeeds {
+    last OldModule.freeze returned waits and result.is_made_of(waits)
+  }
+
   bookings = timeline.activities.map(activity => Booking {
     start: activity.planned.start,
     end: activity.planned.end,
     equipment: activity.uses.keys().map(kind => timeline.equipment[kind].name),
   })
 
-  waits = OldModule.freeze(bookings) catch e { fail Unusable { reason: e.message } }
-  Network.checked(timeline, waits) else fail Unusable { reason: "its waits don't fit the timeline" }
+  answer = OldModule.freeze(bookings) catch e { fail Unusable { reason: e.message } }
+  Network.checked(timeline, answer)
+    else fail Unusable { reason: "its waits don't fit the timeline" }
 }
