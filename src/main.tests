@@ -1,5 +1,8 @@
 // These tests run the real main on a simulated machine.
+import glue
 import server/scenarios { CommandResult, run_command }
+import ./network { Waits }
+import ./old_module { Booking, OldModule }
 
 const orbit: [u8] = embed "../examples/orbit.json"
 const orbit_report: [u8] = embed "../examples/orbit.txt"
@@ -56,5 +59,36 @@ test "the comparison can be left out" with scenarios {
   with_tool(() => {
     output = run_command("orbit.json --no-compare").stdout
     expect output.contains("New waits") and not output.contains("Old waits")
+  })
+}
+
+shared type BrokenModule {}
+
+BrokenModule is OldModule {
+  fn freeze(self, _bookings: [Booking]) -> List<List<Size>> fails glue.LibraryError {
+    fail glue.LibraryError { message: "KeyError: 'antenna'" }
+  }
+}
+
+fn old_module_failure(reason: Str) -> CommandResult {
+  CommandResult {
+    exit_code: 3,
+    stderr: "slip: the old module failed, which --no-compare avoids: {reason}\n",
+  }
+}
+
+test "an exception in the old module ends the run, unless it's left out"
+    with scenarios, OldModule = BrokenModule {} {
+  with_tool(() => {
+    expect run_command("orbit.json") == old_module_failure("KeyError: 'antenna'")
+    expect run_command("orbit.json --no-compare").exit_code == 0
+  })
+}
+
+test "no report is printed if the old module's waits don't fit" with scenarios {
+  with_tool(() => {
+    all_wait_for_the_first: Waits = List.filled(13, [0])
+    OldModule.freeze.answer_next(each(Waits(), all_wait_for_the_first))
+    expect run_command("orbit.json") == old_module_failure("its waits don't fit the timeline")
   })
 }

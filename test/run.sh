@@ -31,5 +31,11 @@ expect_text err 'must be JSON'
 expect_exit 2 "$PROGRAM" missing
 expect_text err 'no such file or folder'
 
+expect_exit 2 "$PROGRAM" "$examples/orbit.json" --no-such-option
+expect_text err 'no-such-option'
+
+expect_exit 3 sh -c '"$@" > /dev/full' sh "$PROGRAM" "$examples/orbit.json"
+expect_text err 'the output is incomplete'
+
 expect_exit 0 "$PROGRAM" --help
 expect_text out usage
