@@ -1,7 +1,7 @@
 // Sample delays, and how far they spread.
-import ./network { Network }
+import ./network { Network, precedes }
 import ./timeline { Minutes, Span, Timeline }
-import ./windows { Obstacle, is_no_later }
+import ./windows { Obstacle, is_no_later, runs_into }
 
 pub data Delay { activity: Size, minutes: Minutes }
 
@@ -47,6 +47,22 @@ pub spec fn has_delay(timeline: Timeline, timing: [Span], delay: Delay) -> Bool 
   }
 }
 
+// Every way of running the delayed timeline meets the obstacle. If that's a contact, it's the late
+// activity itself, or has to follow it.
+pub spec fn is_stopped_by(network: Network, delay: Delay, obstacle: Obstacle) -> Bool {
+  (every timing: List<Span> {
+    if network.could_run(timing) and has_delay(network.timeline, timing, delay) {
+      runs_into(network.timeline, timing, obstacle)
+    }
+  })
+    and match obstacle {
+      :contact(at) => at < network.waits.size
+        and network.timeline.activities[at].is_fixed
+        and (at == delay.activity or precedes(network.waits, delay.activity, at))
+      :horizon => true
+    }
+}
+
 // Starts one activity late, and pushes back whatever has to wait for it.
 pub fn timing_after(network: Network, delay: Delay) -> List<Span> {
   require delay.activity < network.timeline.activities.size
@@ -61,15 +77,63 @@ pub fn timing_after(network: Network, delay: Delay) -> List<Span> {
     }
   }
 
+  claim if fails Obstacle(obstacle) { is_stopped_by(network, delay, obstacle) }
+
   var floors: List<Minutes> = network.timeline.activities.map(activity => activity.planned.start)
   floors[delay.activity] =
     floors[delay.activity].checked_add(delay.minutes) else fail Obstacle.horizon
   windows.soonest(network, floors)
 }
 
+// How late each activity starts, leaving out the one that was delayed.
+pub spec fn lateness(timeline: Timeline, timing: [Span], delay: Delay, at: Int) -> Int {
+  if 0 <= at < timing.size and at < timeline.activities.size and at != delay.activity {
+    timing[at].start - timeline.activities[at].planned.start
+  } else {
+    0
+  }
+}
+
+pub spec fn others_moved(timeline: Timeline, timing: [Span], delay: Delay) -> Int {
+  range_list(0, timing.size).count(at => lateness(timeline, timing, delay, at) != 0)
+}
+
+pub spec fn minutes_lost(timeline: Timeline, timing: [Span], delay: Delay) -> Int {
+  range_list(0, timing.size).sum(at => lateness(timeline, timing, delay, at))
+}
+
 pub fn spread(network: Network, delay: Delay) -> Spread {
+  require delay.activity < network.timeline.activities.size
+
+  // The figures are those of an allowed timing that has the delay.
+  claim if succeeds {
+    any timing: List<Span> {
+      network.allows(timing)
+        and has_delay(network.timeline, timing, delay)
+        and result.moved == others_moved(network.timeline, timing, delay)
+        and result.minutes == minutes_lost(network.timeline, timing, delay)
+    }
+  }
+
+  // No such timing has lower ones.
+  claim every other: List<Span> {
+    if network.allows(other) and has_delay(network.timeline, other, delay) {
+      succeeds
+        and result.moved <= others_moved(network.timeline, other, delay)
+        and result.minutes <= minutes_lost(network.timeline, other, delay)
+    }
+  }
+
+  claim if fails Obstacle(obstacle) { is_stopped_by(network, delay, obstacle) }
+
+  timing = timing_after(network, delay)
   var moved = 0, minutes: i128 = 0
-  for at, span in timing_after(network, delay) {
+  for at, span in timing {
+    invariant moved
+      == range_list(0, at).count(done => lateness(network.timeline, timing, delay, done) != 0)
+    invariant minutes
+      == range_list(0, at).sum(done => lateness(network.timeline, timing, delay, done))
+
     late_by = span.start - network.timeline.activities[at].planned.start
     if at != delay.activity and late_by > 0 {
       moved += 1

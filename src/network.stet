@@ -85,6 +85,14 @@ pub spec fn Network.allows(self, timing: [Span]) -> Bool {
   }
 }
 
+// Like `allows`, but contacts may be late and the horizon may be passed.
+pub spec fn Network.could_run(self, timing: [Span]) -> Bool {
+  obeys(@waits, timing) and every at, activity in @timeline.activities {
+    timing[at].end - timing[at].start >= activity.planned.end - activity.planned.start
+      and (not activity.is_fixed or timing[at].start >= activity.planned.start)
+  }
+}
+
 // **The original timeline is always allowed.**
 pub proof fn original_is_allowed(network: Network) {
   claim network.allows(network.timeline.activities.map(activity => activity.planned))

@@ -1,6 +1,6 @@
 // How early and how late each activity can start.
-import ./network { Network }
-import ./timeline { Minutes, Span }
+import ./network { Network, precedes }
+import ./timeline { Minutes, Span, Timeline }
 
 // What stops a timeline from slipping any further.
 pub type Obstacle = contact(Size) | horizon
@@ -13,6 +13,24 @@ pub spec fn is_no_later(timing: [Span], other: [Span]) -> Bool {
   timing.size <= other.size and every at, span in timing { span.start <= other[at].start }
 }
 
+pub spec fn runs_into(timeline: Timeline, timing: [Span], obstacle: Obstacle) -> Bool {
+  match obstacle {
+    :contact(at) => at < timing.size
+      and at < timeline.activities.size
+      and timeline.activities[at].is_fixed
+      and timing[at].start > timeline.activities[at].planned.start
+    :horizon => any span in timing { span.end > timeline.horizon }
+  }
+}
+
+// The activity at `at`, or one that it has to follow, has a floor that's past its planned start.
+pub spec fn is_held_up(network: Network, floors: [Minutes], at: Size) -> Bool {
+  floors.size == network.waits.size and any source, floor in floors {
+    floor > network.timeline.activities[source].planned.start
+      and (source == at or precedes(network.waits, source, at))
+  }
+}
+
 // Starts each activity as soon as its floor and its waits let it.
 pub fn soonest(network: Network, floors: [Minutes]) -> List<Span> {
   require floors.size == network.waits.size
@@ -23,6 +41,21 @@ pub fn soonest(network: Network, floors: [Minutes]) -> List<Span> {
     if network.allows(other) and starts_from(other, floors) {
       succeeds and is_no_later(result, other)
     }
+  }
+
+  // There's no way around the obstacle that it names.
+  claim if fails Obstacle(obstacle) {
+    every other: List<Span> {
+      if network.could_run(other) and starts_from(other, floors) {
+        runs_into(network.timeline, other, obstacle)
+      }
+    }
+  }
+
+  claim if fails :contact(at) {
+    at < floors.size
+      and network.timeline.activities[at].is_fixed
+      and is_held_up(network, floors, at)
   }
 
   var timing = List<Span>()
@@ -38,7 +71,12 @@ pub fn soonest(network: Network, floors: [Minutes]) -> List<Span> {
     }
 
     invariant every other: List<Span> {
-      if network.allows(other) and starts_from(other, floors) { is_no_later(timing, other) }
+      if network.could_run(other) and starts_from(other, floors) { is_no_later(timing, other) }
+    }
+
+    invariant every done, span in timing {
+      span.start <= network.timeline.activities[done].planned.start
+        or is_held_up(network, floors, done)
     }
 
     var start = last_end(timing, network.waits[at], floors[at])
