@@ -120,22 +120,69 @@ pub spec fn precedes(waits: Waits, first: Size, second: Size) -> Bool {
   }
 }
 
+pub spec fn lead_up(waits: Waits) -> Bool {
+  every at, others in waits {
+    every other in others { other < at }
+  }
+}
+
+// The activity at `at` waits for `other`, directly or through others.
+pub spec fn awaits(waits: Waits, at: Int, other: Int) -> Bool {
+  decreases max(at - other, 0)
+
+  0 <= other < at < waits.size and any waiter in other + 1..at + 1 {
+    waits[waiter].has(other) and (waiter == at or awaits(waits, at, waiter))
+  }
+}
+
+pub proof fn awaited_precedes(waits: Waits, at: Size, other: Size) {
+  require awaits(waits, at, other)
+  claim precedes(waits, other, at)
+  decreases max(at - other, 0)
+
+  prove every waiter in other + 1..at {
+    if awaits(waits, at, waiter) { precedes(waits, waiter, at) }
+  } by {
+    if awaits(waits, at, waiter) { awaited_precedes(waits, at, waiter) }
+  }
+}
+
 // Marks what the activity at `at` waits for, directly or through others. It only looks back as far
 // as `first`, so mark 0 is for that activity.
 pub fn mark_awaited(waits: Waits, first: Size, at: Size) -> List<Bool> {
   require first <= at < waits.size
   claim result.size == at - first
-  claim every offset, is_marked in result {
-    if is_marked { precedes(waits, first + offset, at) }
+  claim if lead_up(waits) {
+    every other in first..at { result[other - first] == awaits(waits, at, other) }
   }
 
   var marks = List.filled(at - first, false)
   for waiter in reverse first + 1..at + 1 {
+    invariant marks.size == at - first
+    invariant if lead_up(waits) {
+      every other in first..at {
+        marks[other - first] == awaits_through(waits, at, other, waiter)
+      }
+    }
+
     if waiter < at and not marks[waiter - first] { continue }
-    for other in waits[waiter] {
+    spec before = marks
+    for step, other in waits[waiter] {
+      invariant marks.size == at - first
+      invariant every each in first..at {
+        marks[each - first] == (before[each - first] or waits[waiter][..step].has(each))
+      }
+
       if other >= first { marks[other - first] = true }
     }
   }
 
   marks
+}
+
+// Like `awaits`, but the last wait on the way has to be that of an activity from `from` on.
+spec fn awaits_through(waits: Waits, at: Size, other: Size, from: Size) -> Bool {
+  at < waits.size and any waiter in from..at + 1 {
+    waits[waiter].has(other) and (waiter == at or awaits(waits, at, waiter))
+  }
 }

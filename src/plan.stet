@@ -1,7 +1,9 @@
 // A network whose waits keep the equipment within its limits. The threads are the evidence: a unit
 // that's passed along a line of activities, each waiting for the last, is never in two places.
-import ./network { Network, Waits, mark_awaited, obeys, precedes }
-import ./timeline { Activity, Span, Units }
+import ./network {
+  Network, Waits, awaited_precedes, awaits, lead_up, mark_awaited, obeys, precedes,
+}
+import ./timeline { Activity, Span, Timeline, Units }
 
 part proofs/plan
 
@@ -11,6 +13,9 @@ pub data Thread { units: Units, activities: List<Size> }
 pub type Plan { pub readonly network: Network, pub readonly threads: List<List<Thread>> }
   // **Any timing that obeys the waits stays within every equipment limit.**
   claim every kind in 0..@network.timeline.equipment.size { stays_within_limit(@network, kind) }
+
+  // The threads that it keeps, which the report prints, are true to those waits.
+  claim serve_all(@network.timeline, @network.waits, @threads)
 
 pub spec fn stays_within_limit(network: Network, kind: Size) -> Bool {
   kind < network.timeline.equipment.size and every timing: List<Span> {
@@ -33,10 +38,44 @@ pub spec fn is_running(timing: [Span], at: Int, minute: Int) -> Bool {
   0 <= at < timing.size and timing[at].start <= minute < timing[at].end
 }
 
+pub spec fn serve_all(timeline: Timeline, waits: Waits, threads: [List<Thread>]) -> Bool {
+  threads.size == timeline.equipment.size
+    and every kind, of_kind in threads { serve(timeline, waits, kind, of_kind) }
+}
+
+// Every unit of this kind is on one thread, each thread is in order, and together they give every
+// activity just what it uses. During the search, only the first few activities have their waits.
+pub spec fn serve(timeline: Timeline, waits: Waits, kind: Size, threads: [Thread]) -> Bool {
+  kind < timeline.equipment.size
+    and waits.size <= timeline.activities.size
+    and threads.sum(thread => thread.units) == timeline.equipment[kind].units
+    and (every thread in threads { is_line(waits, thread.activities) })
+    and every at in 0..waits.size {
+      units_given(threads, at) == (timeline.activities[at].uses.get(kind) else 0)
+    }
+}
+
+// Each activity waits for the one before it, directly or through others.
+pub spec fn is_line(waits: Waits, activities: [Size]) -> Bool {
+  (every at in activities { at < waits.size })
+    and every step in 1..activities.size { awaits(waits, activities[step], activities[step - 1]) }
+}
+
+pub spec fn units_given(threads: [Thread], at: Int) -> Int {
+  threads.sum(thread => if is_on(thread, at) { thread.units } else { 0 })
+}
+
+pub spec fn is_on(thread: Thread, at: Int) -> Bool {
+  any each in thread.activities { each == at }
+}
+
 // Takes a list of threads for each kind of equipment. Returns none unless they show that the waits
 // are enough.
 pub fn Plan.checked(take network: Network, take threads: List<List<Thread>>) -> Plan? {
-  claim if result is some(plan) { identical(plan.network, old network) }
+  claim (result is not none) == serve_all((old network).timeline, (old network).waits, old threads)
+  claim if result is some(plan) {
+    identical(plan.network, old network) and plan.threads == old threads
+  }
 
   if threads.size != network.timeline.equipment.size { return none }
   for kind, of_kind in threads {
@@ -46,22 +85,24 @@ pub fn Plan.checked(take network: Network, take threads: List<List<Thread>>) -> 
   Plan { network, threads }
 }
 
-// The threads have no more units than there are, each is in order, and together they give every
-// activity just what it uses.
 fn are_sound(network: Network, kind: Size, threads: [Thread]) -> Bool {
   require kind < network.timeline.equipment.size
+  claim result == serve(network.timeline, network.waits, kind, threads)
   claim if result { stays_within_limit(network, kind) }
 
   var spare: Int = network.timeline.equipment[kind].units
   var given = List.filled(network.waits.size, 0)
   for done, thread in threads {
     invariant every at, units in given { units == units_given(threads[..done], at) }
+    invariant spare
+      == network.timeline.equipment[kind].units - threads[..done].sum(each => each.units)
 
     if thread.units > spare or not is_in_order(network.waits, thread.activities) { return false }
     spare -= thread.units
     give(edit given, thread)
   }
 
+  if spare > 0 { return false }
   for at, activity in network.timeline.activities {
     if given[at] != activity.units_of(kind) { return false }
   }
@@ -79,8 +120,9 @@ fn give(edit given: [Int], thread: Thread) {
   for at in thread.activities { given[at] += thread.units }
 }
 
-// Each activity waits for the one before it, directly or through others.
 fn is_in_order(waits: Waits, activities: [Size]) -> Bool {
+  proved require lead_up(waits)
+  claim result == is_line(waits, activities)
   claim if result { is_chain(waits, activities) and is_rising(activities) }
 
   for step, at in activities {
@@ -90,6 +132,7 @@ fn is_in_order(waits: Waits, activities: [Size]) -> Bool {
     previous = activities[step - 1]
     if previous >= at { return false }
     if not waits[at].has(previous) and not mark_awaited(waits, previous, at)[0] { return false }
+    proof awaited_precedes(waits, at, previous)
   }
 
   true

@@ -32,3 +32,10 @@ test "a thread that repeats an activity, runs backward or names none is refused"
   expect not is_accepted(in_line, [thread(1, [2, 0, 3]), thread(1, [3])])
   expect not is_accepted(in_line, [thread(1, [0, 2, 3]), thread(1, [3, 4])])
 }
+
+test "threads that leave out a unit, or a kind of equipment, are refused" {
+  network = Network.checked(timeline_of(50, [2], [task(0, 10, [1])]), [[]]) else panic("refused")
+  expect Plan.checked(network, [[thread(1, [0]), thread(1, [])]]) is not none
+  expect Plan.checked(network, [[thread(1, [0])]]) is none
+  expect Plan.checked(network, []) is none
+}

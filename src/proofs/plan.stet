@@ -12,14 +12,6 @@ spec fn is_chain(waits: Waits, activities: [Size]) -> Bool {
   every step in 1..activities.size { precedes(waits, activities[step - 1], activities[step]) }
 }
 
-spec fn is_on(thread: Thread, at: Int) -> Bool {
-  any each in thread.activities { each == at }
-}
-
-spec fn units_given(threads: [Thread], at: Int) -> Int {
-  threads.sum(thread => if is_on(thread, at) { thread.units } else { 0 })
-}
-
 // How many units the first `count` activities are using from these threads.
 spec fn given_and_running(threads: [Thread], timing: [Span], minute: Int, count: Size) -> Int {
   range_list(0, count)
