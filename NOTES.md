@@ -25,3 +25,5 @@
 - A delay that runs into several things names just one of them.
 - The totals count each `after`, and every wait that the old module gives, even one that follows
   from its others.
+- The old module counts as failing, with exit code 3 and no report, if one of the new waits doesn't
+  follow from its own. Rule 6 couldn't be promised against such waits.

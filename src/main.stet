@@ -5,6 +5,7 @@
 import cli
 import io
 import system
+import ./comparison
 import ./delays { Delay }
 import ./network { Network }
 import ./old_module
@@ -31,13 +32,20 @@ fn choose_delays(timeline: Timeline, asked: [Text]) -> List<Delay> {
   }
 }
 
-fn ask_old_module(timeline: Timeline) -> Network {
-  old_module.frozen_network(timeline) catch e {
-    fail Failure {
-      exit_code: 3,
-      message: "the old module failed, which --no-compare avoids: {e.reason}",
-    }
+fn ask_old_module(threaded: Network) -> Network {
+  frozen = old_module.frozen_network(threaded.timeline) catch e {
+    fail old_module_failure(e.reason)
   }
+
+  if not comparison.check_as_loose(threaded, frozen) {
+    fail old_module_failure("it lets an activity go ahead of an earlier user of its equipment")
+  }
+
+  frozen
+}
+
+fn old_module_failure(reason: Str) -> Failure {
+  Failure { exit_code: 3, message: "the old module failed, which --no-compare avoids: {reason}" }
 }
 
 fn run(options: Options) {
@@ -54,7 +62,7 @@ fn run(options: Options) {
     fail Failure { exit_code: 1, message: report.overload_message(timeline, overload) }
   }
 
-  frozen = if options.no_compare { none } else { some(ask_old_module(timeline)) }
+  frozen = if options.no_compare { none } else { some(ask_old_module(plan.network)) }
   io.write_stdout(report.full(plan, frozen, samples)) catch e {
     fail Failure { exit_code: 3, message: "the output is incomplete: {e}" }
   }

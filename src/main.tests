@@ -70,7 +70,7 @@ BrokenModule is OldModule {
   }
 }
 
-fn old_module_failure(reason: Str) -> CommandResult {
+fn blames_old_module(reason: Str) -> CommandResult {
   CommandResult {
     exit_code: 3,
     stderr: "slip: the old module failed, which --no-compare avoids: {reason}\n",
@@ -80,7 +80,7 @@ fn old_module_failure(reason: Str) -> CommandResult {
 test "an exception in the old module ends the run, unless it's left out"
     with scenarios, OldModule = BrokenModule {} {
   with_tool(() => {
-    expect run_command("orbit.json") == old_module_failure("KeyError: 'antenna'")
+    expect run_command("orbit.json") == blames_old_module("KeyError: 'antenna'")
     expect run_command("orbit.json --no-compare").exit_code == 0
   })
 }
@@ -89,6 +89,14 @@ test "no report is printed if the old module's waits don't fit" with scenarios {
   with_tool(() => {
     all_wait_for_the_first: Waits = List.filled(13, [0])
     OldModule.freeze.answer_next(each(Waits(), all_wait_for_the_first))
-    expect run_command("orbit.json") == old_module_failure("its waits don't fit the timeline")
+    expect run_command("orbit.json") == blames_old_module("its waits don't fit the timeline")
+  })
+}
+
+test "no report is printed if the old module lets an earlier user be overtaken" with scenarios {
+  with_tool(() => {
+    OldModule.freeze.answer_next(List.filled(13, List<Size>()))
+    expect run_command("orbit.json")
+      == blames_old_module("it lets an activity go ahead of an earlier user of its equipment")
   })
 }

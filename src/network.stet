@@ -147,6 +147,13 @@ pub proof fn awaited_precedes(waits: Waits, at: Size, other: Size) {
   }
 }
 
+pub fn Network.is_awaiting(self, at: Size, other: Size) -> Bool {
+  require at < @waits.size
+  claim result == awaits(@waits, at, other)
+
+  other < at and (@waits[at].has(other) or mark_awaited(@waits, other, at)[0])
+}
+
 // Marks what the activity at `at` waits for, directly or through others. It only looks back as far
 // as `first`, so mark 0 is for that activity.
 pub fn mark_awaited(waits: Waits, first: Size, at: Size) -> List<Bool> {

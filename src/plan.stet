@@ -1,8 +1,6 @@
 // A network whose waits keep the equipment within its limits. The threads are the evidence: a unit
 // that's passed along a line of activities, each waiting for the last, is never in two places.
-import ./network {
-  Network, Waits, awaited_precedes, awaits, lead_up, mark_awaited, obeys, precedes,
-}
+import ./network { Network, Waits, awaited_precedes, awaits, obeys, precedes }
 import ./timeline { Activity, Span, Timeline, Units }
 
 part proofs/plan
@@ -16,6 +14,9 @@ pub type Plan { pub readonly network: Network, pub readonly threads: List<List<T
 
   // The threads that it keeps, which the report prints, are true to those waits.
   claim serve_all(@network.timeline, @network.waits, @threads)
+
+  // Nothing waits for an activity that it has no business with.
+  claim have_reasons(@network.timeline, @network.waits)
 
 pub spec fn stays_within_limit(network: Network, kind: Size) -> Bool {
   kind < network.timeline.equipment.size and every timing: List<Span> {
@@ -69,15 +70,35 @@ pub spec fn is_on(thread: Thread, at: Int) -> Bool {
   any each in thread.activities { each == at }
 }
 
+// Each wait is an `after`, or is for another user of the activity's equipment.
+pub spec fn have_reasons(timeline: Timeline, waits: Waits) -> Bool {
+  waits.size <= timeline.activities.size and every at, others in waits {
+    every other in others {
+      other < at
+        and (timeline.activities[at].after.has(other)
+          or share_equipment(timeline.activities[at], timeline.activities[other]))
+    }
+  }
+}
+
+pub spec fn share_equipment(activity: Activity, other: Activity) -> Bool {
+  any kind, _ in activity.uses { other.uses.has(kind) }
+}
+
 // Takes a list of threads for each kind of equipment. Returns none unless they show that the waits
-// are enough.
+// are enough, and each wait has a reason.
 pub fn Plan.checked(take network: Network, take threads: List<List<Thread>>) -> Plan? {
-  claim (result is not none) == serve_all((old network).timeline, (old network).waits, old threads)
+  claim (result is not none)
+    == (serve_all((old network).timeline, (old network).waits, old threads)
+      and have_reasons((old network).timeline, (old network).waits))
   claim if result is some(plan) {
     identical(plan.network, old network) and plan.threads == old threads
   }
 
-  if threads.size != network.timeline.equipment.size { return none }
+  if threads.size != network.timeline.equipment.size or not has_no_stray_wait(network) {
+    return none
+  }
+
   for kind, of_kind in threads {
     if not are_sound(network, kind, of_kind) { return none }
   }
@@ -97,7 +118,7 @@ fn are_sound(network: Network, kind: Size, threads: [Thread]) -> Bool {
     invariant spare
       == network.timeline.equipment[kind].units - threads[..done].sum(each => each.units)
 
-    if thread.units > spare or not is_in_order(network.waits, thread.activities) { return false }
+    if thread.units > spare or not is_in_order(network, thread.activities) { return false }
     spare -= thread.units
     give(edit given, thread)
   }
@@ -120,19 +141,32 @@ fn give(edit given: [Int], thread: Thread) {
   for at in thread.activities { given[at] += thread.units }
 }
 
-fn is_in_order(waits: Waits, activities: [Size]) -> Bool {
-  proved require lead_up(waits)
-  claim result == is_line(waits, activities)
-  claim if result { is_chain(waits, activities) and is_rising(activities) }
+fn is_in_order(network: Network, activities: [Size]) -> Bool {
+  claim result == is_line(network.waits, activities)
+  claim if result {
+    is_chain(network.waits, activities) and is_rising(activities)
+  }
 
   for step, at in activities {
-    if at >= waits.size { return false }
+    if at >= network.waits.size { return false }
     if step == 0 { continue }
+    if not network.is_awaiting(at, activities[step - 1]) { return false }
+    proof awaited_precedes(network.waits, at, activities[step - 1])
+  }
 
-    previous = activities[step - 1]
-    if previous >= at { return false }
-    if not waits[at].has(previous) and not mark_awaited(waits, previous, at)[0] { return false }
-    proof awaited_precedes(waits, at, previous)
+  true
+}
+
+fn has_no_stray_wait(network: Network) -> Bool {
+  claim result == have_reasons(network.timeline, network.waits)
+
+  activities = network.timeline.activities
+  for at, activity in activities {
+    own = Set.of(activity.after)
+    for other in network.waits[at] {
+      is_shared = activity.uses.any((kind, _) => activities[other].uses.has(kind))
+      if not is_shared and not own.has(other) { return false }
+    }
   }
 
   true

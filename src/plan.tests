@@ -2,11 +2,13 @@ import ./samples { task, timeline_of }
 
 fn thread(units: Units, activities: List<Size>) -> Thread { Thread { units, activities } }
 
-// Of two units, the first and third activities use one, and the last uses both.
+// Of two units, the first and third activities use one, and the last uses both. The second uses
+// none, but uses consoles as its neighbors do, so it can be in a line of waits.
 fn is_accepted(added: Waits, threads: List<Thread>) -> Bool {
-  activities = [task(0, 10, [1]), task(10, 20), task(20, 30, [1]), task(30, 40, [2])]
-  network = Network.checked(timeline_of(50, [2], activities), added) else panic("refused")
-  Plan.checked(network, [threads]) is not none
+  activities = [task(0, 10, [1, 1]), task(10, 20, [0, 1]), task(20, 30, [1, 1]), task(30, 40, [2])]
+  network = Network.checked(timeline_of(50, [2, 3], activities), added) else panic("refused")
+  consoles: List<Thread> = [thread(1, [0]), thread(1, [1]), thread(1, [2])]
+  Plan.checked(network, [threads, consoles]) is not none
 }
 
 const in_line: Waits = [[], [0], [1], [2]]
@@ -38,4 +40,8 @@ test "threads that leave out a unit, or a kind of equipment, are refused" {
   expect Plan.checked(network, [[thread(1, [0]), thread(1, [])]]) is not none
   expect Plan.checked(network, [[thread(1, [0])]]) is none
   expect Plan.checked(network, []) is none
+}
+
+test "a wait for an activity that shares no equipment is refused" {
+  expect not is_accepted([[], [], [], [0, 1, 2]], [thread(1, [0, 3]), thread(1, [2, 3])])
 }

@@ -1,5 +1,6 @@
 // What the command prints.
 import unicode
+import ./comparison { is_as_loose }
 import ./delays { Delay }
 import ./network { Network }
 import ./plan { Plan }
@@ -9,6 +10,9 @@ import ./windows
 
 // If the old module's waits are given, the last two tables have them beside the new ones.
 pub fn full(plan: Plan, frozen: Network?, samples: [Delay]) -> Text {
+  // No comparison is printed in which the new waits could come out worse.
+  proved require if frozen is some(network) { is_as_loose(plan.network, network) }
+
   var columns: List<Column> = [Column { heading: "New waits", network: plan.network }]
   if frozen is some(network) { columns.push(Column { heading: "Old waits", network }) }
 
