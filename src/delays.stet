@@ -105,6 +105,8 @@ pub spec fn minutes_lost(timeline: Timeline, timing: [Span], delay: Delay) -> In
 pub fn spread(network: Network, delay: Delay) -> Spread {
   require delay.activity < network.timeline.activities.size
 
+  claim never panics
+
   // The figures are those of an allowed timing that has the delay.
   claim if succeeds {
     any timing: List<Span> {

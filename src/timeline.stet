@@ -24,6 +24,12 @@ pub type Timeline {
 }
   claim every activity in @activities { activity.planned.start < activity.planned.end <= @horizon }
   claim every at, activity in @activities { are_done_before(@activities, activity.after, at) }
+  claim every activity in @activities {
+    every kind, _ in activity.uses { kind < @equipment.size }
+  }
+  claim every at, activity in @activities {
+    every earlier in 0..at { @activities[earlier].planned.start <= activity.planned.start }
+  }
 
 // Each of `others` is listed before the activity at `at`, and is planned to end by its start.
 pub fn are_done_before(activities: [Activity], others: [Size], at: Size) -> Bool {
@@ -46,6 +52,10 @@ pub fn Timeline.new(
 ) -> Timeline {
   require every activity in activities { activity.planned.start < activity.planned.end <= horizon }
   require every at, activity in activities { are_done_before(activities, activity.after, at) }
+  require every activity in activities {
+    every kind, _ in activity.uses { kind < equipment.size }
+  }
+
   require every at in 1..activities.size {
     activities[at - 1].planned.start <= activities[at].planned.start
   }

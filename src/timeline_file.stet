@@ -22,17 +22,26 @@ data Entry is Json {
 pub data Invalid { message: Text }
 
 pub fn parse(source: [u8]) -> Timeline {
+  claim never panics
+
   var file = json.decode_strict<File>(source) catch e { fail Invalid { message: "{e}" } }
   file.activities.sort_by(entry => entry.start)
 
   var equipment = List<Equipment>(), equipment_at = Map<Text, Size>()
   for name, units in file.equipment {
+    invariant every _, kind in equipment_at { kind < equipment.size }
+
     equipment_at[name] = equipment.size
     equipment.push(Equipment { name, units })
   }
 
   var activity_at = Map<Text, Size>()
   for at, entry in file.activities {
+    invariant every _, position in activity_at { position < at }
+    invariant every done in 0..at {
+      file.activities[done].start + file.activities[done].duration <= file.horizon
+    }
+
     if activity_at.has(entry.name) { fail invalid(entry, "is the name of two activities") }
     if entry.duration > file.horizon - entry.start {
       fail invalid(entry, "ends after the horizon, which is minute {file.horizon}")
@@ -42,7 +51,17 @@ pub fn parse(source: [u8]) -> Timeline {
   }
 
   var activities = List<Activity>()
-  for entry in file.activities {
+  for at, entry in file.activities {
+    invariant activities.size == at
+    invariant every done, activity in activities {
+      activity.planned.start == file.activities[done].start
+        and activity.planned.end == file.activities[done].start + file.activities[done].duration
+        and (every kind, _ in activity.uses { kind < equipment.size })
+        and every other in activity.after {
+          other < done and activities[other].planned.end <= activity.planned.start
+        }
+    }
+
     activities.push(Activity {
       name: entry.name,
       planned: entry.span(),
@@ -62,6 +81,12 @@ fn invalid(entry: Entry, problem: Str) -> Invalid {
 fn Entry.span(self) -> Span { Span { start: @start, end: @start + @duration } }
 
 fn Entry.find_equipment(self, equipment_at: Map<Text, Size>) -> Map<Size, Units> {
+  claim if succeeds {
+    every kind, _ in result {
+      any _, known in equipment_at { known == kind }
+    }
+  }
+
   var found = Map<Size, Units>()
   for name, units in @uses {
     at = equipment_at.get(name) else fail invalid(self, "uses \"{name}\", which isn't equipment")
@@ -72,6 +97,12 @@ fn Entry.find_equipment(self, equipment_at: Map<Text, Size>) -> Map<Size, Units>
 }
 
 fn Entry.find_earlier(self, entries: [Entry], activity_at: Map<Text, Size>) -> List<Size> {
+  claim if succeeds {
+    every other in result {
+      other < entries.size and entries[other].start + entries[other].duration <= @start
+    }
+  }
+
   var found = Set<Size>()
   for name in @after {
     at = activity_at.get(name)

@@ -1,5 +1,5 @@
 // How early and how late each activity can start.
-import ./network { Network, precedes }
+import ./network { Network, original_is_allowed, precedes }
 import ./timeline { Minutes, Span, Timeline }
 
 // What stops a timeline from slipping any further.
@@ -106,11 +106,13 @@ fn last_end(timing: [Span], others: [Size], floor: Minutes) -> Minutes {
 
 // The allowed timing in which everything starts as early as it can.
 pub fn earliest(network: Network) -> List<Span> {
+  claim never panics
   claim network.allows(result)
   claim every other: List<Span> {
     if network.allows(other) { is_no_later(result, other) }
   }
 
+  proof original_is_allowed(network)
   soonest(network, List.filled(network.waits.size, Minutes(0))) catch _ {
     panic("the original timeline is always allowed")
   }
@@ -118,6 +120,7 @@ pub fn earliest(network: Network) -> List<Span> {
 
 // The allowed timing in which everything starts as late as it can.
 pub fn latest(network: Network) -> List<Span> {
+  claim never panics
   claim network.allows(result)
   claim every other: List<Span> {
     if network.allows(other) { is_no_later(other, result) }
