@@ -154,6 +154,25 @@ pub fn Network.is_awaiting(self, at: Size, other: Size) -> Bool {
   other < at and (@waits[at].has(other) or mark_awaited(@waits, other, at)[0])
 }
 
+// Adding waits takes away none of the order that was there.
+pub proof fn still_awaits(waits: Waits, more: Waits, at: Size, other: Size) {
+  require awaits(waits, at, other), are_among(waits, more)
+  claim awaits(more, at, other)
+  decreases max(at - other, 0)
+
+  prove every waiter in other + 1..at {
+    if awaits(waits, at, waiter) { awaits(more, at, waiter) }
+  } by {
+    still_awaits(waits, more, at, waiter)
+  }
+}
+
+pub spec fn are_among(waits: Waits, more: Waits) -> Bool {
+  waits.size <= more.size and every at, others in waits {
+    every other in others { more[at].has(other) }
+  }
+}
+
 // Marks what the activity at `at` waits for, directly or through others. It only looks back as far
 // as `first`, so mark 0 is for that activity.
 pub fn mark_awaited(waits: Waits, first: Size, at: Size) -> List<Bool> {

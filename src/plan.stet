@@ -1,6 +1,8 @@
 // A network whose waits keep the equipment within its limits. The threads are the evidence: a unit
 // that's passed along a line of activities, each waiting for the last, is never in two places.
-import ./network { Network, Waits, awaited_precedes, awaits, obeys, precedes }
+import ./network {
+  Network, Waits, awaited_precedes, are_among, awaits, obeys, precedes, still_awaits,
+}
 import ./timeline { Activity, Span, Timeline, Units }
 
 part proofs/plan
@@ -133,12 +135,21 @@ fn are_sound(network: Network, kind: Size, threads: [Thread]) -> Bool {
 }
 
 fn give(edit given: [Int], thread: Thread) {
-  proved require is_rising(thread.activities)
+  proved require is_rising(thread.activities) and every at in thread.activities { at < given.size }
+  proved require every units in given { units + thread.units <= Int.max_value() }
+  claim never panics
   claim every at, units in given {
     units == (old given)[at] + if is_on(thread, at) { thread.units } else { 0 }
   }
 
-  for at in thread.activities { given[at] += thread.units }
+  for done, at in thread.activities {
+    invariant every each, units in given {
+      units
+        == (old given)[each] + if thread.activities[..done].has(each) { thread.units } else { 0 }
+    }
+
+    given[at] += thread.units
+  }
 }
 
 fn is_in_order(network: Network, activities: [Size]) -> Bool {

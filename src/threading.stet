@@ -1,11 +1,17 @@
 // Threads the activities through the units of equipment, in order of their planned starts.
 //
 // A unit costs an activity nothing if it's unused, or if its last user is already awaited, directly
-// or through others. Waits are only added until enough units are like that. Nothing here is proved,
-// since `Plan.checked` decides whether the outcome is safe.
-import ./network { Network, Waits, mark_awaited }
-import ./plan { Plan, Thread }
+// or through others. Waits are only added until enough units are like that. `Plan.checked` decides
+// whether the outcome is safe. The claims here show that it always passes, whichever wait is
+// thought best.
+import ./network { Network, Waits, are_among, awaits, lead_up, mark_awaited }
+import ./plan {
+  Plan, Thread, busy_units, busy_units_are_in_use, have_reasons, is_line, is_on, serve, serve_all,
+  share_equipment, still_serve, units_given, units_in_use,
+}
 import ./timeline { Activity, Timeline, Units }
+
+part proofs/threading
 
 // The timeline itself asks for too much of this equipment, when this activity starts.
 pub data Overload { kind: Size, activity: Size }
@@ -14,55 +20,199 @@ pub data Overload { kind: Size, activity: Size }
 data Need { kind: Size, units: Units, offers: List<Offer> }
 data Offer { thread: Size, units: Units, last_user: Size? }
 
+pub spec fn is_overloaded(timeline: Timeline, overload: Overload) -> Bool {
+  overload.kind < timeline.equipment.size
+    and overload.activity < timeline.activities.size
+    and units_in_use(
+      timeline.activities,
+      overload.kind,
+      timeline.original(),
+      timeline.activities[overload.activity].planned.start,
+    ) > timeline.equipment[overload.kind].units
+}
+
 pub fn make_plan(take timeline: Timeline) -> Plan {
+  // **Every workable timeline gets waits.**
+  claim never panics
+  claim terminates
+  claim if fails Overload(overload) { is_overloaded(old timeline, overload) }
   claim if succeeds { identical(result.network.timeline, old timeline) }
 
   (waits, threads) = propose(timeline)
   network = Network.checked(timeline, waits) else panic("a new wait breaks the original timeline")
+  proof still_serve(network.timeline, waits, network.waits, threads)
   Plan.checked(network, threads) else panic("the new waits don't protect the equipment")
 }
 
 fn propose(timeline: Timeline) -> (Waits, List<List<Thread>>) {
+  claim never panics
+  claim terminates
+  claim if fails Overload(overload) { is_overloaded(timeline, overload) }
+  claim if succeeds {
+    result.0.size == timeline.activities.size
+      and are_proper(timeline, result.0)
+      and serve_all(timeline, result.0, result.1)
+  }
+
   var waits = Waits(), threads = List<List<Thread>>()
-  for equipment in timeline.equipment {
+  for kind, equipment in timeline.equipment {
+    invariant threads.size == kind
+    invariant every done, of_kind in threads { serve(timeline, waits, done, of_kind) }
+
     threads.push([Thread { units: equipment.units, activities: [] }])
   }
 
   for at, activity in timeline.activities {
-    needs = find_needs(timeline.activities, at, threads)
+    invariant waits.size == at
+      and are_proper(timeline, waits)
+      and serve_all(timeline, waits, threads)
+
+    needs = find_needs(timeline, waits, threads)
+    spec past = waits
     waits.push(activity.after)
     add_waits(edit waits, timeline.activities, needs)
     drop_needless_waits(edit waits, activity.after.size, needs)
-    for need in costless_offers(waits, needs) { hand_over(edit threads[need.kind], need, at) }
+    prove are_proper(timeline, waits)
+    prove are_among(past, waits)
+    proof still_serve(timeline, past, waits, threads)
+    spec before = threads
+    costless = costless_offers(waits, needs)
+    prove are_needs_of(activity, costless)
+    prove every need in costless { describe(need.offers, threads[need.kind]) }
+    prove every need in costless {
+      need.units <= offered(need.offers)
+        and every offer in need.offers { is_costless(waits, offer) }
+    }
+
+    prove every of_kind in threads {
+      every thread in of_kind { not is_on(thread, at) }
+    }
+
+    prove every of_kind in threads { units_given(of_kind, at) == 0 }
+    for done, need in costless {
+      invariant threads.size == before.size
+      invariant every kind, of_kind in threads {
+        if any each in costless[..done] { each.kind == kind } {
+          serve(timeline, waits, kind, of_kind)
+        } else {
+          of_kind == before[kind]
+        }
+      }
+
+      prove threads[need.kind] == before[need.kind]
+      hand_over(edit threads[need.kind], need, waits)
+      prove serve(timeline, waits, need.kind, threads[need.kind])
+    }
   }
 
   (waits, threads)
 }
 
-fn find_needs(activities: [Activity], at: Size, threads: [List<Thread>]) -> List<Need> {
-  var needs = List<Need>()
-  for kind, units in activities[at].uses {
-    var need = Need { kind, units, offers: [] }
-    for position, thread in threads[kind] {
-      last_user = thread.activities.last()
-      if last_user is some(user) and activities[user].planned.end > activities[at].planned.start {
-        continue
+// The needs of the first activity that has no waits yet.
+fn find_needs(timeline: Timeline, waits: Waits, threads: [List<Thread>]) -> List<Need> {
+  proved require waits.size < timeline.activities.size and serve_all(timeline, waits, threads)
+  claim never panics
+  claim if fails Overload(overload) { is_overloaded(timeline, overload) }
+  claim if succeeds {
+    are_needs_of(timeline.activities[waits.size], result)
+      and can_be_met(result, waits.size)
+      and every need in result {
+        need.kind < threads.size
+          and describe(need.offers, threads[need.kind])
+          and are_from_earlier_users(timeline.activities, waits.size, need.offers)
       }
+  }
 
-      need.offers.push(Offer { thread: position, units: thread.units, last_user })
+  at = waits.size
+  var needs = List<Need>()
+  uses = timeline.activities[at].uses
+  for kind, units in uses {
+    invariant can_be_met(needs, at)
+    invariant every need in needs {
+      need.kind < threads.size
+        and describe(need.offers, threads[need.kind])
+        and are_from_earlier_users(timeline.activities, at, need.offers)
     }
 
+    invariant every need in needs {
+      uses.get(need.kind) == need.units and not _rest.has(need.kind)
+    }
+
+    invariant every each, _ in uses {
+      _rest.has(each) or any need in needs { need.kind == each }
+    }
+
+    invariant every later, need in needs {
+      every earlier in 0..later { needs[earlier].kind != need.kind }
+    }
+
+    need = Need { kind, units, offers: free_threads(timeline, at, threads[kind]) }
+    proof busy_units_are_in_use(timeline, waits, kind, threads[kind])
     if need.shortfall() > 0 { fail Overload { kind, activity: at } }
+    proof offers_are_from_earlier_users(timeline, waits, need, threads[kind])
     needs.push(need)
   }
 
   needs
 }
 
-fn Need.shortfall(self) -> Int { max(@units - @offers.sum(offer => offer.units), 0) }
+fn free_threads(timeline: Timeline, at: Size, threads: [Thread]) -> List<Offer> {
+  proved require at < timeline.activities.size
+  proved require every thread in threads {
+    every user in thread.activities { user < at }
+  }
+
+  claim never panics
+  claim describe(result, threads)
+  claim every offer in result {
+    if offer.last_user is some(user) {
+      user < at and timeline.activities[user].planned.end <= timeline.activities[at].planned.start
+    }
+  }
+
+  claim offered(result)
+      + busy_units(threads, timeline.original(), timeline.activities[at].planned.start)
+    == threads.sum(thread => thread.units)
+
+  activities = timeline.activities
+  var offers = List<Offer>()
+  for position, thread in threads {
+    invariant describe(offers, threads) and every offer in offers { offer.thread < position }
+    invariant offered(offers)
+        + busy_units(threads[..position], timeline.original(), activities[at].planned.start)
+      == threads[..position].sum(each => each.units)
+
+    last_user = thread.activities.last()
+    if last_user is some(user) and activities[user].planned.end > activities[at].planned.start {
+      continue
+    }
+
+    offers.push(Offer { thread: position, units: thread.units, last_user })
+  }
+
+  offers
+}
+
+fn Need.shortfall(self) -> Int {
+  proved require offered(@offers) <= Int.max_value()
+  claim never panics
+  claim result == max(@units - offered(@offers), 0)
+
+  max(@units - @offers.sum(offer => offer.units), 0)
+}
 
 // The newest activity's needs, with just the offers that its waits already make safe.
 fn costless_offers(waits: Waits, needs: [Need]) -> List<Need> {
+  proved require waits.size > 0 and lead_up(waits) and can_be_met(needs, waits.size - 1)
+  claim never panics
+  claim result.size == needs.size and every position, need in needs {
+    result[position].kind == need.kind
+      and result[position].units == need.units
+      and result[position].offers == costless_part(waits, need)
+  }
+
+  claim every need in result { offered(need.offers) <= Int.max_value() }
+
   at = waits.size - 1
   first = needs.flat_map(need => need.offers.filter_map(offer => offer.last_user)).min() else at
   is_awaited = mark_awaited(waits, first, at)
@@ -77,8 +227,32 @@ fn costless_offers(waits: Waits, needs: [Need]) -> List<Need> {
 
 // Adds waits for the newest activity until all its needs are met.
 fn add_waits(edit waits: Waits, activities: [Activity], needs: [Need]) {
+  proved require 0 < waits.size <= activities.size
+    and lead_up(waits)
+    and can_be_met(needs, waits.size - 1)
+  claim never panics
+  claim terminates
+  claim have_same_past(waits, old waits) and lead_up(waits) and are_met(waits, needs)
+  claim (old waits)[waits.size - 1].is_prefix_of(waits[waits.size - 1])
+  claim every other in waits[waits.size - 1] {
+    (old waits)[waits.size - 1].has(other) or any need in needs { is_offering(need, other) }
+  }
+
   while most_useful_wait(activities, needs, costless_offers(waits, needs)) is some(user) {
+    invariant have_same_past(waits, old waits) and lead_up(waits)
+    invariant (old waits)[waits.size - 1].is_prefix_of(waits[waits.size - 1])
+    invariant every other in waits[waits.size - 1] {
+      (old waits)[waits.size - 1].has(other) or any need in needs { is_offering(need, other) }
+    }
+
+    decreases left_out(waits[waits.size - 1], waits.size)
+
+    prove user < waits.size - 1
+    prove not awaits(waits, waits.size - 1, user)
+    prove not waits[waits.size - 1].has(user)
+    spec before = waits[waits.size - 1]
     waits[waits.size - 1].push(user)
+    proof one_fewer_left(before, user, waits.size)
   }
 }
 
@@ -86,21 +260,44 @@ fn add_waits(edit waits: Waits, activities: [Activity], needs: [Need]) {
 // equipment, so that one wait can do for several. Between equals, a fixed contact is best, as it
 // passes on no delay, and then the one that ends first, as it leaves the longest gap.
 fn most_useful_wait(activities: [Activity], needs: [Need], costless: [Need]) -> Size? {
+  proved require costless.size == needs.size and can_be_met(needs, activities.size)
+  proved require every need in costless { offered(need.offers) <= Int.max_value() }
+  claim never panics
+  claim if result is some(user) {
+    any position, need in needs {
+      is_offering(need, user) and not is_offering(costless[position], user)
+    }
+  }
+
+  claim if result is none {
+    every position, need in needs {
+      costless[position].units <= offered(costless[position].offers) or every offer in need.offers {
+        if offer.last_user is some(user) { is_offering(costless[position], user) }
+      }
+    }
+  }
+
   var shares = Map<Size, F64>()
   for position, need in needs {
+    invariant every user, _ in shares {
+      any done, each in needs {
+        is_offering(each, user) and not is_offering(costless[done], user)
+      }
+    }
+
+    invariant if shares.is_empty() {
+      every done in 0..position {
+        costless[done].units <= offered(costless[done].offers)
+          or every offer in needs[done].offers {
+            if offer.last_user is some(user) { is_offering(costless[done], user) }
+          }
+      }
+    }
+
     missing = costless[position].shortfall()
     if missing == 0 { continue }
 
-    var held = Map<Size, Int>()
-    for offer in need.offers {
-      if offer.last_user is some(user) { held.get_or_insert(user, 0) += offer.units }
-    }
-
-    for offer in costless[position].offers {
-      if offer.last_user is some(user) { _ = held.swap_remove(user) }
-    }
-
-    for user, units in held {
+    for user, units in held_back(need, costless[position]) {
       shares.get_or_insert(user, 0.0) += F64(min(units, missing)) / F64(missing)
     }
   }
@@ -110,24 +307,98 @@ fn most_useful_wait(activities: [Activity], needs: [Need], costless: [Need]) -> 
   })
 }
 
+// The units that would become costless by waiting for each user.
+fn held_back(need: Need, costless: Need) -> Map<Size, Int> {
+  proved require offered(need.offers) <= Int.max_value()
+  claim never panics
+  claim every user: Size {
+    result.has(user) == (is_offering(need, user) and not is_offering(costless, user))
+  }
+
+  var held = Map<Size, Int>()
+  for done, offer in need.offers {
+    invariant every _, units in held { 0 <= units <= offered(need.offers[..done]) }
+    invariant every user: Size {
+      held.has(user) == any each in need.offers[..done] { each.last_user == user }
+    }
+
+    if offer.last_user is some(user) { held.get_or_insert(user, 0) += offer.units }
+  }
+
+  for done, offer in costless.offers {
+    invariant every user: Size {
+      held.has(user)
+        == (is_offering(need, user)
+          and not any each in costless.offers[..done] { each.last_user == user })
+    }
+
+    if offer.last_user is some(user) { _ = held.swap_remove(user) }
+  }
+
+  held
+}
+
 // A later choice can make an earlier one needless. The first `own` waits are the timeline's.
 fn drop_needless_waits(edit waits: Waits, own: Size, needs: [Need]) {
+  proved require waits.size > 0 and lead_up(waits) and can_be_met(needs, waits.size - 1)
+  proved require own <= waits[waits.size - 1].size and are_met(waits, needs)
+  claim never panics
+  claim have_same_past(waits, old waits) and are_met(waits, needs)
+  claim (old waits)[waits.size - 1][..own].is_prefix_of(waits[waits.size - 1])
+  claim are_among(waits, old waits)
+
   at = waits.size - 1
   for position in reverse own..waits[at].size {
+    invariant have_same_past(waits, old waits)
+      and are_met(waits, needs)
+      and are_among(waits, old waits)
+    invariant position <= waits[at].size and (old waits)[at][..own].is_prefix_of(waits[at])
+
+    spec before = waits
     user = waits[at].remove(position)
     if costless_offers(waits, needs).any(need => need.shortfall() > 0) {
       waits[at].insert(position, user)
+      prove waits == before
     }
   }
 }
 
 // Puts the activity on enough of the offered threads. It takes those that were used last, since
 // the ones that have been idle longer cost other activities less.
-fn hand_over(edit threads: List<Thread>, need: Need, at: Size) {
+fn hand_over(edit threads: List<Thread>, need: Need, waits: Waits) {
+  spec newest = waits.size - 1
+  proved require waits.size > 0
+    and describe(need.offers, threads)
+    and need.units <= offered(need.offers)
+  proved require every offer in need.offers { is_costless(waits, offer) }
+  proved require every thread in threads {
+    is_line(waits, thread.activities) and not is_on(thread, newest)
+  }
+
+  claim never panics
+  claim threads.sum(thread => thread.units) == (old threads).sum(thread => thread.units)
+  claim every thread in threads { is_line(waits, thread.activities) }
+  claim units_given(threads, newest) == need.units
+  claim every other in 0..newest {
+    units_given(threads, other) == units_given(old threads, other)
+  }
+
+  at = waits.size - 1
+  offers = need.offers.sorted_by(offer => offer.last_user.map(user => Int(user)) else -1)
+  prove describe(offers, threads)
+  prove every offer in offers { is_costless(waits, offer) }
   var missing: Int = need.units
-  for offer in reverse need.offers.sorted_by(
-    offer => offer.last_user.map(user => Int(user)) else -1
-  ) {
+  for left, offer in reverse offers {
+    invariant 0 < missing <= offered(offers[..left])
+    invariant threads.size == (old threads).size
+      and every each in offers[..left] { threads[each.thread] == (old threads)[each.thread] }
+    invariant threads.sum(thread => thread.units) == (old threads).sum(thread => thread.units)
+    invariant every thread in threads { is_line(waits, thread.activities) }
+    invariant units_given(threads, at) == need.units - missing
+    invariant every other in 0..at {
+      units_given(threads, other) == units_given(old threads, other)
+    }
+
     if offer.units > missing {
       threads.insert(offer.thread + 1, Thread {
         ..threads[offer.thread],

@@ -42,6 +42,8 @@ pub fn Span.duration(self) -> Int { @end - @start }
 
 pub fn Span.ending_at(self, end: Minutes) -> Span { Span { start: end - @duration(), end } }
 
+pub spec fn Timeline.original(self) -> [Span] { @activities.map(activity => activity.planned) }
+
 pub fn Activity.units_of(self, equipment: Size) -> Int { @uses.get(equipment) else 0 }
 
 // The activities have to be in order of their planned starts.

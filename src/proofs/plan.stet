@@ -95,3 +95,90 @@ proof fn threads_keep_limit(network: Network, kind: Size, threads: [Thread]) {
     }
   }
 }
+
+// The thread's last user is running at that minute.
+pub spec fn is_busy(thread: Thread, timing: [Span], minute: Int) -> Bool {
+  thread.activities.last() is some(user) and is_running(timing, user, minute)
+}
+
+pub spec fn busy_units(threads: [Thread], timing: [Span], minute: Int) -> Int {
+  threads.sum(thread => if is_busy(thread, timing, minute) { thread.units } else { 0 })
+}
+
+proof fn running_user_counts(thread: Thread, timing: [Span], minute: Int, count: Size, user: Size) {
+  require user < count, is_on(thread, user), is_running(timing, user, minute)
+  claim running_on(thread, timing, minute, count) >= thread.units
+
+  if user < count - 1 { running_user_counts(thread, timing, minute, count - 1, user) }
+}
+
+proof fn busy_units_are_given(threads: [Thread], timing: [Span], minute: Int, count: Size) {
+  require every thread in threads {
+    every at in thread.activities { at < count }
+  }
+
+  claim busy_units(threads, timing, minute) <= given_and_running(threads, timing, minute, count)
+
+  if threads.last() is some(last) {
+    rest = threads[..threads.size - 1]
+    busy_units_are_given(rest, timing, minute, count)
+    if last.activities.last() is some(user) and is_running(timing, user, minute) {
+      running_user_counts(last, timing, minute, count, user)
+    }
+
+    prove running_on(last, timing, minute, count)
+      >= if is_busy(last, timing, minute) { last.units } else { 0 }
+    prove given_and_running(threads, timing, minute, count)
+      == given_and_running(rest, timing, minute, count) + running_on(last, timing, minute, count)
+  }
+}
+
+// When the next activity starts, the timeline uses its units and all of the busy threads'.
+pub proof fn busy_units_are_in_use(
+  timeline: Timeline,
+  waits: Waits,
+  kind: Size,
+  threads: [Thread],
+) {
+  require serve(timeline, waits, kind, threads), waits.size < timeline.activities.size
+
+  spec next = timeline.activities[waits.size]
+  claim busy_units(threads, timeline.original(), next.planned.start) + (next.uses.get(kind) else 0)
+    <= units_in_use(timeline.activities, kind, timeline.original(), next.planned.start)
+
+  timing = timeline.original()
+  minute = next.planned.start
+  busy_units_are_given(threads, timing, minute, waits.size)
+  prove given_and_running(threads, timing, minute, waits.size)
+    == units_in_use(timeline.activities[..waits.size], kind, timing, minute)
+  prove is_running(timing, waits.size, minute)
+  prove units_in_use(timeline.activities[..waits.size + 1], kind, timing, minute)
+    == units_in_use(timeline.activities[..waits.size], kind, timing, minute)
+      + (next.uses.get(kind) else 0)
+  prove units_in_use(timeline.activities[..waits.size + 1], kind, timing, minute)
+    <= units_in_use(timeline.activities, kind, timing, minute)
+}
+
+pub proof fn still_serve(timeline: Timeline, waits: Waits, more: Waits, threads: [List<Thread>]) {
+  require serve_all(timeline, waits, threads), are_among(waits, more)
+  claim every of_kind in threads {
+    every thread in of_kind { is_line(more, thread.activities) }
+  }
+
+  prove every of_kind in threads {
+    every thread in of_kind { is_line(more, thread.activities) }
+  } by {
+    still_a_line(waits, more, thread.activities)
+  }
+}
+
+proof fn still_a_line(waits: Waits, more: Waits, activities: [Size]) {
+  require is_line(waits, activities), are_among(waits, more)
+  claim is_line(more, activities)
+
+  prove every step in 1..activities.size {
+    awaits(more, activities[step], activities[step - 1])
+  } by {
+    still_awaits(waits, more, activities[step], activities[step - 1])
+  }
+}

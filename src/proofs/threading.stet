@@ -1,0 +1,114 @@
+// What's true between the steps of the search. Each activity so far has waits that fit and have a
+// reason, and the threads serve those activities. That's just what the checks ask for at the end.
+part of threading
+
+// The waits of the first few activities.
+spec fn are_proper(timeline: Timeline, waits: Waits) -> Bool {
+  have_reasons(timeline, waits) and every at, others in waits {
+    (every other in timeline.activities[at].after { others.has(other) }) and every other in others {
+      timeline.activities[other].planned.end <= timeline.activities[at].planned.start
+    }
+  }
+}
+
+spec fn is_earlier_user(activities: [Activity], at: Size, user: Size) -> Bool {
+  user < at < activities.size
+    and activities[user].planned.end <= activities[at].planned.start
+    and share_equipment(activities[at], activities[user])
+}
+
+spec fn offered(offers: [Offer]) -> Int { offers.sum(offer => offer.units) }
+
+// Each offer describes a thread of its own.
+spec fn describe(offers: [Offer], threads: [Thread]) -> Bool {
+  (every offer in offers {
+    offer.thread < threads.size
+      and offer.units == threads[offer.thread].units
+      and offer.last_user == threads[offer.thread].activities.last()
+  })
+    and every later, offer in offers {
+      every earlier in 0..later { offers[earlier].thread != offer.thread }
+    }
+}
+
+// There's one need for each kind of equipment that the activity uses.
+spec fn are_needs_of(activity: Activity, needs: [Need]) -> Bool {
+  (every need in needs { activity.uses.get(need.kind) == need.units })
+    and (every kind, _ in activity.uses {
+      any need in needs { need.kind == kind }
+    })
+    and every later, need in needs {
+      every earlier in 0..later { needs[earlier].kind != need.kind }
+    }
+}
+
+// The offers are enough, and their users come before the activity at `at`.
+spec fn can_be_met(needs: [Need], at: Int) -> Bool {
+  every need in needs {
+    need.units <= offered(need.offers) <= Int.max_value() and every offer in need.offers {
+      if offer.last_user is some(user) { user < at }
+    }
+  }
+}
+
+spec fn is_offering(need: Need, user: Size) -> Bool {
+  any offer in need.offers { offer.last_user == user }
+}
+
+spec fn is_costless(waits: Waits, offer: Offer) -> Bool {
+  offer.last_user is not some(user) or awaits(waits, waits.size - 1, user)
+}
+
+spec fn costless_part(waits: Waits, need: Need) -> [Offer] {
+  need.offers.filter(offer => is_costless(waits, offer))
+}
+
+spec fn are_met(waits: Waits, needs: [Need]) -> Bool {
+  every need in needs { need.units <= offered(costless_part(waits, need)) }
+}
+
+// Only the newest activity's waits differ.
+spec fn have_same_past(waits: Waits, other: Waits) -> Bool {
+  waits.size == other.size and every at in 0..waits.size - 1 { waits[at] == other[at] }
+}
+
+spec fn are_from_earlier_users(activities: [Activity], at: Size, offers: [Offer]) -> Bool {
+  every offer in offers {
+    if offer.last_user is some(user) { is_earlier_user(activities, at, user) }
+  }
+}
+
+// A thread's last user was given its units, so it uses that equipment.
+proof fn offers_are_from_earlier_users(
+  timeline: Timeline,
+  waits: Waits,
+  need: Need,
+  threads: [Thread],
+) {
+  require serve(timeline, waits, need.kind, threads), describe(need.offers, threads)
+  claim every offer in need.offers {
+    if offer.last_user is some(user) {
+      user < waits.size and timeline.activities[user].uses.has(need.kind)
+    }
+  }
+
+  prove every offer in need.offers {
+    if offer.last_user is some(user) {
+      is_on(threads[offer.thread], user)
+        and units_given(threads, user) >= threads[offer.thread].units
+    }
+  }
+}
+
+// How many of the first `count` activities aren't among these.
+spec fn left_out(others: [Size], count: Size) -> Int {
+  range_list(0, count).count(at => not any other in others { other == at })
+}
+
+proof fn one_fewer_left(others: [Size], added: Size, count: Size) {
+  require not others.has(added)
+  claim left_out(others + [added], count)
+    == left_out(others, count) - if added < count { 1 } else { 0 }
+
+  if count > 0 { one_fewer_left(others, added, count - 1) }
+}
