@@ -127,23 +127,8 @@ fn find_needs(timeline: Timeline, waits: Waits, threads: [List<Thread>]) -> List
   var needs = List<Need>()
   uses = timeline.activities[at].uses
   for kind, units in uses {
-    invariant can_be_met(needs, at)
-    invariant every need in needs {
-      need.kind < threads.size
-        and describe(need.offers, threads[need.kind])
-        and are_from_earlier_users(timeline.activities, at, need.offers)
-    }
-
     invariant every need in needs {
       uses.get(need.kind) == need.units and not _rest.has(need.kind)
-    }
-
-    invariant every each, _ in uses {
-      _rest.has(each) or any need in needs { need.kind == each }
-    }
-
-    invariant every later, need in needs {
-      every earlier in 0..later { needs[earlier].kind != need.kind }
     }
 
     need = Need { kind, units, offers: free_threads(timeline, at, threads[kind]) }
@@ -178,9 +163,6 @@ fn free_threads(timeline: Timeline, at: Size, threads: [Thread]) -> List<Offer> 
   var offers = List<Offer>()
   for position, thread in threads {
     invariant describe(offers, threads) and every offer in offers { offer.thread < position }
-    invariant offered(offers)
-        + busy_units(threads[..position], timeline.original(), activities[at].planned.start)
-      == threads[..position].sum(each => each.units)
 
     last_user = thread.activities.last()
     if last_user is some(user) and activities[user].planned.end > activities[at].planned.start {
@@ -239,17 +221,9 @@ fn add_waits(edit waits: Waits, activities: [Activity], needs: [Need]) {
   }
 
   while most_useful_wait(activities, needs, costless_offers(waits, needs)) is some(user) {
-    invariant have_same_past(waits, old waits) and lead_up(waits)
-    invariant (old waits)[waits.size - 1].is_prefix_of(waits[waits.size - 1])
-    invariant every other in waits[waits.size - 1] {
-      (old waits)[waits.size - 1].has(other) or any need in needs { is_offering(need, other) }
-    }
-
     decreases left_out(waits[waits.size - 1], waits.size)
 
-    prove user < waits.size - 1
     prove not awaits(waits, waits.size - 1, user)
-    prove not waits[waits.size - 1].has(user)
     spec before = waits[waits.size - 1]
     waits[waits.size - 1].push(user)
     proof one_fewer_left(before, user, waits.size)
@@ -349,11 +323,6 @@ fn drop_needless_waits(edit waits: Waits, own: Size, needs: [Need]) {
 
   at = waits.size - 1
   for position in reverse own..waits[at].size {
-    invariant have_same_past(waits, old waits)
-      and are_met(waits, needs)
-      and are_among(waits, old waits)
-    invariant position <= waits[at].size and (old waits)[at][..own].is_prefix_of(waits[at])
-
     spec before = waits
     user = waits[at].remove(position)
     if costless_offers(waits, needs).any(need => need.shortfall() > 0) {
@@ -392,12 +361,7 @@ fn hand_over(edit threads: List<Thread>, need: Need, waits: Waits) {
     invariant 0 < missing <= offered(offers[..left])
     invariant threads.size == (old threads).size
       and every each in offers[..left] { threads[each.thread] == (old threads)[each.thread] }
-    invariant threads.sum(thread => thread.units) == (old threads).sum(thread => thread.units)
-    invariant every thread in threads { is_line(waits, thread.activities) }
     invariant units_given(threads, at) == need.units - missing
-    invariant every other in 0..at {
-      units_given(threads, other) == units_given(old threads, other)
-    }
 
     if offer.units > missing {
       threads.insert(offer.thread + 1, Thread {

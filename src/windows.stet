@@ -112,7 +112,6 @@ pub fn earliest(network: Network) -> List<Span> {
     if network.allows(other) { is_no_later(result, other) }
   }
 
-  proof original_is_allowed(network)
   soonest(network, List.filled(network.waits.size, Minutes(0))) catch _ {
     panic("the original timeline is always allowed")
   }

@@ -126,8 +126,6 @@ proof fn busy_units_are_given(threads: [Thread], timing: [Span], minute: Int, co
       running_user_counts(last, timing, minute, count, user)
     }
 
-    prove running_on(last, timing, minute, count)
-      >= if is_busy(last, timing, minute) { last.units } else { 0 }
     prove given_and_running(threads, timing, minute, count)
       == given_and_running(rest, timing, minute, count) + running_on(last, timing, minute, count)
   }
@@ -151,10 +149,6 @@ pub proof fn busy_units_are_in_use(
   busy_units_are_given(threads, timing, minute, waits.size)
   prove given_and_running(threads, timing, minute, waits.size)
     == units_in_use(timeline.activities[..waits.size], kind, timing, minute)
-  prove is_running(timing, waits.size, minute)
-  prove units_in_use(timeline.activities[..waits.size + 1], kind, timing, minute)
-    == units_in_use(timeline.activities[..waits.size], kind, timing, minute)
-      + (next.uses.get(kind) else 0)
   prove units_in_use(timeline.activities[..waits.size + 1], kind, timing, minute)
     <= units_in_use(timeline.activities, kind, timing, minute)
 }

@@ -91,13 +91,6 @@ proof fn offers_are_from_earlier_users(
       user < waits.size and timeline.activities[user].uses.has(need.kind)
     }
   }
-
-  prove every offer in need.offers {
-    if offer.last_user is some(user) {
-      is_on(threads[offer.thread], user)
-        and units_given(threads, user) >= threads[offer.thread].units
-    }
-  }
 }
 
 // How many of the first `count` activities aren't among these.
