@@ -72,23 +72,12 @@ fn propose(timeline: Timeline) -> (Waits, List<List<Thread>>) {
     waits.push(activity.after)
     add_waits(edit waits, timeline.activities, needs)
     drop_needless_waits(edit waits, activity.after.size, needs)
-    prove are_proper(timeline, waits)
-    prove are_among(past, waits)
-    proof still_serve(timeline, past, waits, threads)
-    spec before = threads
+    prove are_proper(timeline, waits) and are_among(past, waits)
+
     costless = costless_offers(waits, needs)
-    prove are_needs_of(activity, costless)
-    prove every need in costless { describe(need.offers, threads[need.kind]) }
-    prove every need in costless {
-      need.units <= offered(need.offers)
-        and every offer in need.offers { is_costless(waits, offer) }
-    }
-
-    prove every of_kind in threads {
-      every thread in of_kind { not is_on(thread, at) }
-    }
-
-    prove every of_kind in threads { units_given(of_kind, at) == 0 }
+    proof newest_has_no_units(timeline, past, waits, threads)
+    proof costless_offers_will_do(activity, waits, needs, costless, threads)
+    spec before = threads
     for done, need in costless {
       invariant threads.size == before.size
       invariant every kind, of_kind in threads {
@@ -116,10 +105,9 @@ fn find_needs(timeline: Timeline, waits: Waits, threads: [List<Thread>]) -> List
   claim if succeeds {
     are_needs_of(timeline.activities[waits.size], result)
       and can_be_met(result, waits.size)
+      and describe_all(result, threads)
       and every need in result {
-        need.kind < threads.size
-          and describe(need.offers, threads[need.kind])
-          and are_from_earlier_users(timeline.activities, waits.size, need.offers)
+        are_from_earlier_users(timeline.activities, waits.size, need.offers)
       }
   }
 
@@ -187,12 +175,7 @@ fn Need.shortfall(self) -> Int {
 fn costless_offers(waits: Waits, needs: [Need]) -> List<Need> {
   proved require waits.size > 0 and lead_up(waits) and can_be_met(needs, waits.size - 1)
   claim never panics
-  claim result.size == needs.size and every position, need in needs {
-    result[position].kind == need.kind
-      and result[position].units == need.units
-      and result[position].offers == costless_part(waits, need)
-  }
-
+  claim are_costless_parts(waits, needs, result)
   claim every need in result { offered(need.offers) <= Int.max_value() }
 
   at = waits.size - 1
@@ -244,11 +227,7 @@ fn most_useful_wait(activities: [Activity], needs: [Need], costless: [Need]) -> 
   }
 
   claim if result is none {
-    every position, need in needs {
-      costless[position].units <= offered(costless[position].offers) or every offer in need.offers {
-        if offer.last_user is some(user) { is_offering(costless[position], user) }
-      }
-    }
+    every position, need in needs { no_wait_helps(need, costless[position]) }
   }
 
   var shares = Map<Size, F64>()
@@ -260,12 +239,7 @@ fn most_useful_wait(activities: [Activity], needs: [Need], costless: [Need]) -> 
     }
 
     invariant if shares.is_empty() {
-      every done in 0..position {
-        costless[done].units <= offered(costless[done].offers)
-          or every offer in needs[done].offers {
-            if offer.last_user is some(user) { is_offering(costless[done], user) }
-          }
-      }
+      every done in 0..position { no_wait_helps(needs[done], costless[done]) }
     }
 
     missing = costless[position].shortfall()

@@ -31,6 +31,12 @@ spec fn describe(offers: [Offer], threads: [Thread]) -> Bool {
     }
 }
 
+spec fn describe_all(needs: [Need], threads: [List<Thread>]) -> Bool {
+  every need in needs {
+    need.kind < threads.size and describe(need.offers, threads[need.kind])
+  }
+}
+
 // There's one need for each kind of equipment that the activity uses.
 spec fn are_needs_of(activity: Activity, needs: [Need]) -> Bool {
   (every need in needs { activity.uses.get(need.kind) == need.units })
@@ -61,6 +67,21 @@ spec fn is_costless(waits: Waits, offer: Offer) -> Bool {
 
 spec fn costless_part(waits: Waits, need: Need) -> [Offer] {
   need.offers.filter(offer => is_costless(waits, offer))
+}
+
+spec fn are_costless_parts(waits: Waits, needs: [Need], parts: [Need]) -> Bool {
+  parts.size == needs.size and every position, need in needs {
+    parts[position].kind == need.kind
+      and parts[position].units == need.units
+      and parts[position].offers == costless_part(waits, need)
+  }
+}
+
+// The need is met already, or all of its offers are costless.
+spec fn no_wait_helps(need: Need, costless: Need) -> Bool {
+  costless.units <= offered(costless.offers) or every offer in need.offers {
+    if offer.last_user is some(user) { is_offering(costless, user) }
+  }
 }
 
 spec fn are_met(waits: Waits, needs: [Need]) -> Bool {
@@ -104,4 +125,39 @@ proof fn one_fewer_left(others: [Size], added: Size, count: Size) {
     == left_out(others, count) - if added < count { 1 } else { 0 }
 
   if count > 0 { one_fewer_left(others, added, count - 1) }
+}
+
+// The threads are still in order once the newest activity has its waits, and it's on none of them.
+proof fn newest_has_no_units(
+  timeline: Timeline,
+  past: Waits,
+  waits: Waits,
+  threads: [List<Thread>],
+) {
+  require serve_all(timeline, past, threads), are_among(past, waits)
+  claim every of_kind in threads {
+    units_given(of_kind, past.size) == 0 and every thread in of_kind {
+      is_line(waits, thread.activities) and not is_on(thread, past.size)
+    }
+  }
+
+  still_serve(timeline, past, waits, threads)
+  prove every of_kind in threads {
+    every thread in of_kind { not is_on(thread, past.size) }
+  }
+}
+
+proof fn costless_offers_will_do(
+  activity: Activity,
+  waits: Waits,
+  needs: [Need],
+  costless: [Need],
+  threads: [List<Thread>],
+) {
+  require are_needs_of(activity, needs), describe_all(needs, threads)
+  require are_met(waits, needs), are_costless_parts(waits, needs, costless)
+  claim are_needs_of(activity, costless) and describe_all(costless, threads)
+  claim every need in costless {
+    need.units <= offered(need.offers) and every offer in need.offers { is_costless(waits, offer) }
+  }
 }
