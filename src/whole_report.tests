@@ -1,0 +1,249 @@
+// Runs the command on drawn timelines, reads its report back, and compares that with a slow model.
+// The model is written from SPEC.md, and shares no code with the program.
+import json { Json }
+import random
+import server/scenarios { CommandResult, run_command }
+import ./main
+
+data File is Json { horizon: Int, equipment: Map<Text, Int>, activities: List<Entry> }
+
+data Entry is Json {
+  name: Text,
+  start: Int,
+  duration: Int,
+  fixed: Bool,
+  uses: Map<Text, Int>,
+  after: List<Text>,
+}
+
+fn Entry.end(self) -> Int { @start + @duration }
+
+fn Entry.is_running(self, minute: Int) -> Bool { @start <= minute < @end() }
+
+// For each activity's name, the names that it waits for.
+type NamedWaits = Map<Text, Set<Text>>
+
+// A workable timeline, in no order, with up to five kinds of equipment. Times are multiples of one
+// step, so that activities often meet and tie however long they are.
+fn draw_file(edit rng: random.Rng) -> File {
+  step = [1, 7, 1_000_000_007][rng.below(3)]
+  kinds = rng.below(6)
+  var activities = List<Entry>()
+  for number in 0..1 + rng.below(16) {
+    var uses = Map<Text, Int>()
+    for kind in 0..kinds {
+      if rng.below(2) == 0 { uses["kit{kind}"] = 1 + rng.below(1 + 2 * kind) }
+    }
+
+    start = rng.below(30) * step
+    after = activities.filter(other => other.end() <= start and rng.below(8) == 0)
+    activities.push(Entry {
+      name: "task{number}",
+      start,
+      duration: (1 + rng.below(6)) * step,
+      fixed: rng.below(5) == 0,
+      uses,
+      after: after.map(other => other.name),
+    })
+  }
+
+  var equipment = Map<Text, Int>()
+  for kind in reverse 0..kinds {
+    equipment["kit{kind}"] = max(peak_use(activities, "kit{kind}") + rng.below(3) / 2, 1)
+  }
+
+  rng.shuffle(edit activities)
+  last_end = activities.map(entry => entry.end()).max() else 0
+  File { horizon: last_end + rng.below(10) * step, equipment, activities }
+}
+
+fn use_at(activities: [Entry], kit: Str, minute: Int) -> Int {
+  activities.filter(entry => entry.is_running(minute)).sum(entry => entry.uses.get(kit) else 0)
+}
+
+fn peak_use(activities: [Entry], kit: Str) -> Int {
+  activities.map(entry => use_at(activities, kit, entry.start)).max() else 0
+}
+
+fn File.in_order(self) -> List<Entry> { @activities.sorted_by(entry => entry.start) }
+
+fn old_waits(file: File) -> NamedWaits {
+  Map.of(file.activities, entry => {
+    earlier_users = file.activities.filter(other => {
+      other.end() <= entry.start and other.uses.any((kit, _) => entry.uses.has(kit))
+    })
+
+    (entry.name, Set.of(entry.after + earlier_users.map(other => other.name)))
+  })
+}
+
+// Starts each activity at its floor, or once its waits are over, even if it's a contact.
+fn pushed(file: File, waits: NamedWaits, floor: fn(Entry) -> Int) -> Map<Text, Int> {
+  var starts = Map<Text, Int>(), ends = Map<Text, Int>()
+  for entry in file.in_order() {
+    start = max(floor(entry), waits[entry.name].map(other => ends[other]).max() else 0)
+    starts[entry.name] = start
+    ends[entry.name] = start + entry.duration
+  }
+
+  starts
+}
+
+// All that the report could truly say of a delay. One that fits has a single answer.
+fn outcomes(file: File, waits: NamedWaits, late: Str, minutes: Int) -> List<Text> {
+  starts = pushed(file, waits, entry => entry.start + if entry.name == late { minutes } else { 0 })
+  moved = file.activities.filter(entry => starts[entry.name] > entry.start)
+  var obstacles = moved.filter(entry => entry.fixed).map(entry => "would miss {entry.name}")
+  if moved.any(entry => starts[entry.name] + entry.duration > file.horizon) {
+    obstacles.push("would pass the horizon")
+  }
+
+  if not obstacles.is_empty() { return obstacles }
+
+  others = moved.filter(entry => entry.name != late)
+  total = others.sum(entry => starts[entry.name] - entry.start)
+  match others.size {
+    0 => ["moves nothing else"]
+    1 => ["moves 1 other, {total} min in all"]
+    else => ["moves {others.size} others, {total} min in all"]
+  }
+}
+
+// The longest delay that fits. It's an overlong one, less what that overshoots by.
+fn room_to_slip(file: File, waits: NamedWaits, late: Str) -> Int {
+  too_long = file.horizon
+  starts = pushed(file, waits, entry => entry.start + if entry.name == late { too_long } else { 0 })
+  overshoots = file.activities.map(entry => {
+    starts[entry.name] - if entry.fixed { entry.start } else { file.horizon - entry.duration }
+  })
+
+  too_long - (overshoots.max() else 0)
+}
+
+fn follows(waits: NamedWaits, name: Str, earlier: Str) -> Bool {
+  waits[name].any(other => other == earlier or follows(waits, other, earlier))
+}
+
+type Row = List<Text>
+
+fn split_list(cell: Str, separator: Str) -> List<Text> {
+  cell.split_text(separator).map(item => "{item.trim()}").filter(item => not item.is_empty())
+}
+
+// The report's tables, without their headings.
+fn read_tables(report: Str) -> List<List<Row>> {
+  split_list(report, "\n\n").map(table => table.lines()[1..].map(line => split_list(line, "  ")))
+}
+
+fn number(cell: Str) -> Int { cell.to_int() else panic("not a number") }
+
+fn check_windows(file: File, waits: NamedWaits, rows: [Row]) {
+  expect rows.size == file.activities.size
+  earliest = pushed(file, waits, entry => if entry.fixed { entry.start } else { 0 })
+  frozen = old_waits(file)
+  for at, entry in file.in_order() {
+    room = room_to_slip(file, waits, entry.name)
+    expected: Row = [
+      entry.name,
+      "{entry.start}",
+      "{earliest[entry.name]}",
+      "{entry.start + room}",
+      if entry.fixed { "fixed" } else { "{room}" },
+    ]
+    expect rows[at][..5] == expected
+    expect waits[entry.name].has_all(Set.of(entry.after))
+    expect frozen[entry.name].has_all(waits[entry.name])
+  }
+}
+
+fn check_threads(file: File, waits: NamedWaits, rows: [Row]) {
+  var listed = Map<Text, Int>(), given = Map<Text, Map<Text, Int>>()
+  for row in rows {
+    range = split_list(row[1], "-").map(end => number(end))
+    expect range[0] == (listed.get(row[0]) else 0) + 1
+    listed[row[0]] = range[range.size - 1]
+    if row[2] == "(spare)" { continue }
+
+    users = split_list(row[2], ">")
+    for turn, user in users {
+      given.get_or_insert(user, Map()).get_or_insert(row[0], 0) += listed[row[0]] - range[0] + 1
+      expect turn == 0 or follows(waits, user, users[turn - 1])
+    }
+  }
+
+  expect listed == file.equipment
+  users = file.activities.filter(entry => not entry.uses.is_empty())
+  expect given == Map.of(users, entry => (entry.name, entry.uses))
+}
+
+fn check_totals(file: File, waits: NamedWaits, rows: [Row], column: Size) {
+  expect number(rows[0][column]) == waits.values().sum(others => others.size)
+  expect number(rows[1][column])
+    == file.activities.sum(each => room_to_slip(file, waits, each.name))
+}
+
+// Each activity is tried at the edge of its room under the old waits, and with two drawn delays.
+fn draw_delays(file: File, edit rng: random.Rng) -> List<(Text, Int)> {
+  frozen = old_waits(file)
+  file.activities.flat_map(entry => {
+    room = room_to_slip(file, frozen, entry.name)
+    lengths: List<Int> = [room, room + 1, rng.below(entry.duration * 3), rng.below(file.horizon)]
+    lengths.map(minutes => (entry.name, minutes))
+  })
+}
+
+// The two figures in "moves 2 others, 40 min in all".
+fn figures(outcome: Str) -> List<Int> {
+  if outcome == "moves nothing else" { return [0, 0] }
+  outcome.words().filter_map(word => word.to_int())
+}
+
+fn is_no_worse(now: Str, before: Str) -> Bool {
+  if before.starts_with("would") { return true }
+  now.starts_with("moves") and [0, 1].all(at => figures(now)[at] <= figures(before)[at])
+}
+
+test "every cell of the report is what the model says" (seed: Int) with scenarios {
+  var rng = random.new(seed)
+  file = draw_file(edit rng)
+  delays = draw_delays(file, edit rng)
+  options = delays.map(((name, minutes)) => "--delay {name}={minutes}").join(" ")
+  scenarios.run(main.main, autostart: false, () => {
+    run = run_command("- {options}", input: json.encode(file))
+    expect (run.exit_code, run.stderr) == (0, "")
+    [windows, threads, totals, spreads] = read_tables(run.stdout) else panic("not four tables")
+    waits = Map.of(windows, row => (row[0], Set.of(split_list(row.get(5) else "", ","))))
+    frozen = old_waits(file)
+
+    check_windows(file, waits, windows)
+    check_threads(file, waits, threads)
+    check_totals(file, waits, totals, 1)
+    check_totals(file, frozen, totals, 2)
+
+    expect spreads.map(row => (row[0], number(row[1]))) == delays
+    for row in spreads {
+      expect outcomes(file, waits, row[0], number(row[1])).has(row[2])
+      expect outcomes(file, frozen, row[0], number(row[1])).has(row[3])
+      expect is_no_worse(row[2], row[3])
+    }
+  })
+}
+
+test "a unit too few is refused, at the first minute that needs it" (seed: Int) with scenarios {
+  var rng = random.new(seed)
+  var file = draw_file(edit rng)
+  kit = file.equipment.keys().first_where(each => peak_use(file.activities, each) > 2) else return
+  limit = peak_use(file.activities, kit) - 1
+  file.equipment[kit] = limit
+
+  first = file.in_order().first_where(entry => use_at(file.activities, kit, entry.start) > limit)
+  minute = first?.start else panic("the peak is at some start")
+  users = file.in_order().filter(entry => entry.uses.has(kit) and entry.is_running(minute))
+  listed = users.map(entry => "\"{entry.name}\" uses {entry.uses[kit]}").join(", ")
+  scenarios.run(main.main, autostart: false, () => {
+    expect run_command("-", input: json.encode(file)) == CommandResult {
+      exit_code: 1,
+      stderr: "slip: \"{kit}\" has {limit} units, but at minute {minute} {listed}\n",
+    }
+  })
+}
