@@ -6,6 +6,7 @@ import os
 import random
 import re
 import subprocess
+from collections import Counter
 
 EQUIPMENT = {"antenna": 2, "heater": 4, "console": 6, "watts": 200}
 rng = random.Random(1)
@@ -49,10 +50,18 @@ def check_limits(activities, spans):
             assert used <= limit, (name, minute)
 
 
+def position(name):
+    return int(name[1:])
+
+
+def read_waits(rows):
+    return [[position(name) for name in row[5].split(", ")] if len(row) > 5 else [] for row in rows]
+
+
 def check_windows(timeline, rows):
     activities = timeline["activities"]
     assert [row[0] for row in rows] == [activity["name"] for activity in activities]
-    waits = [[int(name[1:]) for name in row[5].split(", ")] if len(row) > 5 else [] for row in rows]
+    waits = read_waits(rows)
 
     for column in (1, 2, 3):  # The planned, earliest and latest starts are each an allowed timing.
         spans = [(int(row[column]), int(row[column]) + each["duration"]) for row, each in zip(rows, activities)]
@@ -69,11 +78,81 @@ def check_windows(timeline, rows):
     check_limits(activities, slipped)
 
 
+def follows(waits, at, earlier):
+    seen, unvisited = set(), [at]
+    while unvisited and earlier not in seen:
+        found = {other for other in waits[unvisited.pop()] if other >= earlier} - seen
+        seen |= found
+        unvisited += found
+    return earlier in seen
+
+
+def check_threads(timeline, waits, rows):
+    listed, given, handovers = Counter(), [Counter() for _ in waits], set()
+    for name, units, users in rows:
+        ends = [int(end) for end in units.split("-")]
+        assert ends[0] == listed[name] + 1, (name, units)
+        listed[name] = ends[-1]
+        line = [] if users == "(spare)" else [position(user) for user in users.split(" > ")]
+        handovers.update(zip(line, line[1:]))
+        for at in line:
+            given[at][name] += ends[-1] - ends[0] + 1
+
+    assert listed == EQUIPMENT
+    assert given == [activity["uses"] for activity in timeline["activities"]]
+    assert all(follows(waits, taker, giver) for giver, taker in handovers)
+
+
+def old_waits(activities):
+    """All earlier users of each activity's equipment."""
+    return [
+        [at for at, other in enumerate(activities[:count])
+         if other["start"] + other["duration"] <= activity["start"] and other["uses"].keys() & activity["uses"]]
+        for count, activity in enumerate(activities)
+    ]
+
+
+def outcomes(timeline, waits, late, minutes):
+    """All that the report could truly say of a delay. One that fits has a single answer."""
+    obstacles, ends, moves = [], [], []
+    for at, activity in enumerate(timeline["activities"]):
+        floor = activity["start"] + (minutes if at == late else 0)
+        start = max([floor] + [ends[other] for other in waits[at]])
+        ends.append(start + activity["duration"])
+        if start > activity["start"] and activity["fixed"]:
+            obstacles.append(f"would miss {activity['name']}")
+        if start > activity["start"] and at != late:
+            moves.append(start - activity["start"])
+
+    if max(ends) > timeline["horizon"]:
+        obstacles.append("would pass the horizon")
+    if not obstacles and not moves:
+        return ["moves nothing else"]
+    return obstacles or [f"moves {len(moves):,} other{'s' * (len(moves) > 1)}, {sum(moves)} min in all"]
+
+
+def check_delays(timeline, columns, rows):
+    """`columns` has the waits behind each column of outcomes."""
+    assert len(rows) == 10
+    for name, minutes, *cells in rows:
+        assert int(minutes) == timeline["activities"][position(name)]["duration"]
+        for waits, cell in zip(columns, cells, strict=True):
+            assert cell in outcomes(timeline, waits, position(name), int(minutes)), (name, cell)
+
+
 timeline = make_timeline(3_000)
-windows, _, (waits, slip), _ = run(timeline)
+windows, threads, (waits, slip), delays = run(timeline)
+threaded, frozen = read_waits(windows), old_waits(timeline["activities"])
 check_windows(timeline, windows)
+check_threads(timeline, threaded, threads)
+check_delays(timeline, [threaded, frozen], delays)
+assert waits[1:] == [str(sum(map(len, each))) for each in (threaded, frozen)], waits
 assert int(waits[1]) * 100 < int(waits[2]), waits
 assert int(slip[1]) > int(slip[2]), slip
 
 timeline = make_timeline(100_000)
-check_windows(timeline, run(timeline, "--no-compare")[0])
+windows, threads, _, delays = run(timeline, "--no-compare")
+threaded = read_waits(windows)
+check_windows(timeline, windows)
+check_threads(timeline, threaded, threads)
+check_delays(timeline, [threaded], delays)
