@@ -59,21 +59,46 @@ gives the units that it holds throughout, `after` names what it has to follow wh
 and `fixed` marks a contact that can't move.
 
 ## What's proved
-The search for waits isn't proved. Its answer is checked on every run, and the program panics sooner
-than print one that fails. Of any waits that pass the check, it's proved that:
+The proofs start from the timeline as it was read, and stop at the values that go into the report.
+
+**The waits.**
+- Every workable timeline gets waits. The search ends and doesn't panic, memory permitting. If it
+  refuses a timeline, the equipment that it names really is overloaded at that minute.
 - Any timing that obeys them stays within every equipment limit, even if activities run long.
 - The original timeline is allowed, every `after` is kept, and the waits never form a circle.
+- Every unit is on one thread, each activity is on as many units as it uses, and each user of a unit
+  waits for the one before it, directly or through others.
 
-It's also proved that:
+**Windows and delays.**
 - The earliest starts together are an allowed timing, and so are the latest. Fixed contacts keep their
   times in both, and no allowed timing starts anything outside them.
 - The timing after a delay obeys the waits, moves no fixed contact and moves nothing further than it
   has to. A delay is only refused if there's no such timing.
+- The figures in "moves 2 others, 40 min in all" are those of an allowed timing with that delay, and
+  no such timing has lower ones.
+- The contact in "would miss" is the late activity or has to follow it, and can't be on time if the
+  waits are obeyed. "Would pass the horizon" means that every such timing does.
+
+**The comparison.**
+- Each new wait is an `after`, or is for an earlier user of the same equipment. So it's one of the
+  old module's, if that does what SPEC.md says.
+- Wherever the new waits follow from the old, a delay that fitted still fits, nothing starts later
+  after it, neither figure is higher, and no window is narrower.
+- The old waits are just those that the Python returned, along with each `after`.
+
+Reading a file can't panic either, whatever is in it.
+
+## What's checked on each run
+Nothing is proved about the Python. A run checks that its waits allow the original timeline and that
+each new wait follows from them, and otherwise exits with 3. It's proved that no comparison is printed
+without that. The Python runs in a sandbox with no access to your files or the network.
+
+The search's own answer is checked too, though it's proved always to pass.
 
 ## What's only tested
-- That every workable timeline gets waits, and only an overloaded one is refused as such.
-- That each new wait is one of the old module's, so no window is narrower and no delay spreads further.
+- That the file and `--delay` are read as they were meant, and which sample delays are chosen.
+- The totals, the list of users in an overload's message, the printing and the exit codes.
+  src/whole_report.tests reads every cell back and compares it with a slow model, and test/large.py
+  reads back reports of up to 100,000 activities.
+- That the Python is told the right equipment, and makes each activity wait for just its earlier users.
 - That no added wait follows from the others. They may not be the fewest possible.
-- Reading the file, counting what a delay moves, naming what it runs into, and printing.
-- The Python. Each run checks that its waits allow the original timeline, and it runs in a sandbox
-  with no access to your files or the network.
