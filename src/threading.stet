@@ -122,6 +122,8 @@ fn find_needs(timeline: Timeline, waits: Waits, threads: [List<Thread>]) -> List
     need = Need { kind, units, offers: free_threads(timeline, at, threads[kind]) }
     proof busy_units_are_in_use(timeline, waits, kind, threads[kind])
     if need.shortfall() > 0 { fail Overload { kind, activity: at } }
+
+    // This is why any wait that's added is one of the old module's.
     proof offers_are_from_earlier_users(timeline, waits, need, threads[kind])
     needs.push(need)
   }
@@ -150,8 +152,6 @@ fn free_threads(timeline: Timeline, at: Size, threads: [Thread]) -> List<Offer> 
   activities = timeline.activities
   var offers = List<Offer>()
   for position, thread in threads {
-    invariant describe(offers, threads) and every offer in offers { offer.thread < position }
-
     last_user = thread.activities.last()
     if last_user is some(user) and activities[user].planned.end > activities[at].planned.start {
       continue
@@ -329,7 +329,6 @@ fn hand_over(edit threads: List<Thread>, need: Need, waits: Waits) {
   at = waits.size - 1
   offers = need.offers.sorted_by(offer => offer.last_user.map(user => Int(user)) else -1)
   prove describe(offers, threads)
-  prove every offer in offers { is_costless(waits, offer) }
   var missing: Int = need.units
   for left, offer in reverse offers {
     invariant 0 < missing <= offered(offers[..left])

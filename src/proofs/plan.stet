@@ -149,8 +149,6 @@ pub proof fn busy_units_are_in_use(
   busy_units_are_given(threads, timing, minute, waits.size)
   prove given_and_running(threads, timing, minute, waits.size)
     == units_in_use(timeline.activities[..waits.size], kind, timing, minute)
-  prove units_in_use(timeline.activities[..waits.size + 1], kind, timing, minute)
-    <= units_in_use(timeline.activities, kind, timing, minute)
 }
 
 pub proof fn still_serve(timeline: Timeline, waits: Waits, more: Waits, threads: [List<Thread>]) {

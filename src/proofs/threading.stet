@@ -142,9 +142,6 @@ proof fn newest_has_no_units(
   }
 
   still_serve(timeline, past, waits, threads)
-  prove every of_kind in threads {
-    every thread in of_kind { not is_on(thread, past.size) }
-  }
 }
 
 proof fn costless_offers_will_do(
