@@ -77,7 +77,7 @@ The proofs start from the timeline as it was read, and stop at the values that g
 - The figures in "moves 2 others, 40 min in all" are those of an allowed timing with that delay, and
   no such timing has lower ones.
 - The contact in "would miss" is the late activity or has to follow it, and can't be on time if the
-  waits are obeyed. "Would pass the horizon" means that every such timing does.
+  waits are obeyed. "Would pass the horizon" means that obeying them always ends something past it.
 
 **The comparison.**
 - Each new wait is an `after`, or is for an earlier user of the same equipment. So it's one of the
