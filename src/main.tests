@@ -1,5 +1,6 @@
 // These tests run the real main on a simulated machine.
 import glue
+import sim
 import server/scenarios { CommandResult, run_command }
 import ./network { Waits }
 import ./old_module { Booking, OldModule }
@@ -82,6 +83,24 @@ test "an exception in the old module ends the run, unless it's left out"
   with_tool(() => {
     expect run_command("orbit.json") == blames_old_module("KeyError: 'antenna'")
     expect run_command("orbit.json --no-compare").exit_code == 0
+  })
+}
+
+// A call panics if the Python exits, is killed, or returns something that isn't a list of waits.
+shared type CrashingModule {}
+
+CrashingModule is OldModule {
+  fn freeze(self, _bookings: [Booking]) -> List<List<Size>> fails glue.LibraryError {
+    panic("the library's process ended")
+  }
+}
+
+test "a crash in the old module ends the run as its other failures do"
+    with scenarios, OldModule = CrashingModule {} {
+  sim.allow_panics(1)
+  with_tool(() => {
+    expect run_command("orbit.json")
+      == blames_old_module("it crashed, or its answer wasn't a list of waits")
   })
 }
 

@@ -37,5 +37,15 @@ expect_text err 'no-such-option'
 expect_exit 3 sh -c '"$@" > /dev/full' sh "$PROGRAM" "$examples/orbit.json"
 expect_text err 'the output is incomplete'
 
+# The Python needs far more than three seconds for this timeline, so the system kills it, as it would
+# if memory ran out.
+python3 -c '
+import json
+activities = [dict(name=f"a{at}", start=at, duration=1, uses={"dish": 1}) for at in range(50_000)]
+print(json.dumps(dict(horizon=50_000, equipment={"dish": 1}, activities=activities)))' > long.json
+expect_exit 3 sh -c 'ulimit -c 0; ulimit -t 3; "$@"' sh "$PROGRAM" long.json
+expect_text err 'the old module failed, which --no-compare avoids'
+[ ! -s out ]
+
 expect_exit 0 "$PROGRAM" --help
 expect_text out usage
