@@ -35,7 +35,7 @@ room. With no `--delay`, up to ten activities from across the timeline are each 
 own duration.
 
 The old module's waits grow with the square of the timeline: 10,000 activities take about 8 seconds
-and 600 MB. With `--no-compare`, which leaves it out, 100,000 take a second or two.
+and 800 MB. With `--no-compare`, which leaves it out, 100,000 take a second or two.
 
 It exits with 1 if the timeline is invalid or is overloaded already, 2 for a wrong option or a file
 that can't be read, and 3 if the old module fails or the output can't be written.

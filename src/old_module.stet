@@ -1,5 +1,6 @@
 // Asks the old Python module for its waits, to compare with. old_module.py answers the port.
 import glue
+import tasks
 import ./network { Network }
 import ./timeline { Timeline }
 
@@ -24,8 +25,9 @@ pub fn frozen_network(timeline: Timeline) -> Network {
   }
 
   // The waits are just those that it gave, along with the timeline's own.
+  claim OldModule.freeze.calls.size <= 1
   claim if succeeds {
-    last OldModule.freeze returned waits and result.is_made_of(waits)
+    any OldModule.freeze(_) returned waits { result.is_made_of(waits) }
   }
 
   bookings = timeline.activities.map(activity => Booking {
@@ -34,7 +36,15 @@ pub fn frozen_network(timeline: Timeline) -> Network {
     equipment: activity.uses.keys().map(kind => timeline.equipment[kind].name),
   })
 
-  answer = OldModule.freeze(bookings) catch e { fail Unusable { reason: e.message } }
+  // Only an exception comes back as a failure. If the Python goes wrong in any other way, the call
+  // panics, so it has a task of its own.
+  answer = tasks.isolated(() => OldModule.freeze(bookings)) catch e {
+    fail match e {
+      glue.LibraryError(error) => Unusable { reason: error.message }
+      tasks.StopReport(_) => Unusable { reason: "it crashed, or its answer wasn't a list of waits" }
+    }
+  }
+
   Network.checked(timeline, answer)
     else fail Unusable { reason: "its waits don't fit the timeline" }
 }
