@@ -1,7 +1,9 @@
 #!/usr/bin/env python3
 """Checks that the time that the built program, $PROGRAM, takes grows in step with the timeline."""
+import heapq
 import json
 import os
+import random
 import resource
 import subprocess
 
@@ -29,4 +31,50 @@ def with_idle_console(count):
     return dict(horizon=10 * count, equipment={"antenna": 1, "console": 2}, activities=activities)
 
 
+def draw_jobs(rng, equipment):
+    """What each kind of activity uses, and the series, if any, in which each has to follow the last."""
+    jobs = []
+    for job in range(rng.randint(1, 5)):
+        names = rng.sample(sorted(equipment), rng.randint(1, min(3, len(equipment))))
+        uses = {name: rng.randint(1, 1 + equipment[name] // 4) for name in names}
+        jobs.append((uses, job if rng.random() < 0.5 else None))
+    return jobs
+
+
+def draw_timeline(seed, count):
+    """A mission of common and rare jobs, which may be crowded or quiet. It may open by trying every unit."""
+    rng = random.Random(seed)
+    equipment = {f"kit{kind}": rng.choice([1, 2, 3, 6, 40]) for kind in range(rng.randint(1, 6))}
+    jobs = draw_jobs(rng, equipment)
+    weights = [rng.choice([1, 100, 10_000]) for _ in jobs]
+    longest_gap = rng.choice([3, 20, 100])
+    if rng.random() < 0.5:
+        opening = [({name: 1}, None) for name, units in equipment.items() for _ in range(units)]
+    else:
+        opening = []
+
+    free, running, now, latest, activities = dict(equipment), [], 0, {}, []
+    for number, (uses, series) in enumerate(opening + rng.choices(jobs, weights, k=count - len(opening))):
+        activity = dict(name=f"a{number}", duration=rng.randint(5, 40), uses=uses, fixed=rng.random() < 0.05)
+        now += rng.randint(0, longest_gap) if number >= len(opening) else 0
+        if series is not None:
+            if previous := latest.get(series):
+                activity["after"] = [previous["name"]]
+                now = max(now, previous["start"] + previous["duration"])
+            latest[series] = activity
+        while any(free[name] < units for name, units in uses.items()):
+            end, finished = heapq.heappop(running)
+            now = max(now, end)
+            for name, units in activities[finished]["uses"].items():
+                free[name] += units
+        for name, units in uses.items():
+            free[name] -= units
+        activity["start"] = now
+        heapq.heappush(running, (now + activity["duration"], number))
+        activities.append(activity)
+    return dict(horizon=now + 100, equipment=equipment, activities=activities)
+
+
 check_growth("an idle console", with_idle_console)
+for seed in range(12):
+    check_growth(f"mission {seed}", lambda count: draw_timeline(seed, count))
