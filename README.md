@@ -35,7 +35,9 @@ room. With no `--delay`, up to ten activities from across the timeline are each 
 own duration.
 
 The old module's waits grow with the square of the timeline: 10,000 activities take about 8 seconds
-and 800 MB. With `--no-compare`, which leaves it out, 100,000 take a second or two.
+and 800 MB. With `--no-compare`, which leaves it out, 100,000 take a second or two. Equipment with
+thousands of units takes longer, since each unit's users are listed. With 5,000 watts shared out in
+uneven amounts, 100,000 activities can take 13 seconds and 2 GB, and print 560 MB.
 
 It exits with 1 if the timeline is invalid or is overloaded already, 2 for a wrong option or a file
 that can't be read, and 3 if the old module fails or the output can't be written.
@@ -102,3 +104,4 @@ The search's own answer is checked too, though it's proved always to pass.
   reads back reports of up to 100,000 activities.
 - That the Python is told the right equipment, and makes each activity wait for just its earlier users.
 - That no added wait follows from the others. They may not be the fewest possible.
+- The speed. test/growth.py checks that the time grows in step with the timeline.

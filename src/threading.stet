@@ -4,6 +4,7 @@
 // or through others. Waits are only added until enough units are like that. `Plan.checked` decides
 // whether the outcome is safe. The claims here show that it always passes, whichever wait is
 // thought best.
+import ./followers { Followers }
 import ./network { Network, Waits, are_among, awaits, lead_up, mark_awaited }
 import ./plan {
   Plan, Thread, busy_units, busy_units_are_in_use, have_reasons, is_line, is_on, serve, serve_all,
@@ -62,19 +63,22 @@ fn propose(timeline: Timeline) -> (Waits, List<List<Thread>>) {
     threads.push([Thread { units: equipment.units, activities: [] }])
   }
 
+  var followers = Followers(timeline.activities.size)
   for at, activity in timeline.activities {
     invariant waits.size == at
       and are_proper(timeline, waits)
       and serve_all(timeline, waits, threads)
+    invariant followers.size() == timeline.activities.size and followers.are_true_to(waits, at)
 
     needs = find_needs(timeline, waits, threads)
+    track_distant_users(edit followers, waits, needs)
     spec past = waits
     waits.push(activity.after)
-    add_waits(edit waits, timeline.activities, needs)
-    drop_needless_waits(edit waits, activity.after.size, needs)
+    add_waits(edit waits, followers, timeline.activities, needs)
+    drop_needless_waits(edit waits, followers, activity.after.size, needs)
     prove are_proper(timeline, waits) and are_among(past, waits)
 
-    costless = costless_offers(waits, needs)
+    costless = costless_offers(waits, followers, needs)
     proof newest_has_no_units(timeline, past, waits, threads)
     proof costless_offers_will_do(activity, waits, needs, costless, threads)
     spec before = threads
@@ -92,6 +96,8 @@ fn propose(timeline: Timeline) -> (Waits, List<List<Thread>>) {
       hand_over(edit threads[need.kind], need, waits)
       prove serve(timeline, waits, need.kind, threads[need.kind])
     }
+
+    forget_replaced_users(edit followers, waits, costless, threads)
   }
 
   (waits, threads)
@@ -171,30 +177,94 @@ fn Need.shortfall(self) -> Int {
   max(@units - @offers.sum(offer => offer.units), 0)
 }
 
+fn Need.last_users(self) -> List<Size> { @offers.filter_map(offer => offer.last_user) }
+
+// Looking back this far for each offer costs about as much as weighing the offers does.
+const look_back_per_offer = 4
+
+// Tracks the users that are too far to look back to. Which are tracked only affects the speed.
+fn track_distant_users(edit followers: Followers, waits: Waits, needs: [Need]) {
+  proved require lead_up(waits) and can_be_met(needs, waits.size)
+  proved require followers.are_true_to(waits, waits.size)
+  claim never panics
+  claim followers.are_true_to(waits, waits.size) and followers.size() == (old followers).size()
+
+  users = needs.flat_map(need => need.last_users())
+  for user in users {
+    if (waits.size - user) / look_back_per_offer > users.size { followers.track(waits, user) }
+  }
+}
+
+// Frees the marks of the users from whom the newest activity took their last units of some kind.
+fn forget_replaced_users(
+  edit followers: Followers,
+  waits: Waits,
+  needs: [Need],
+  threads: [List<Thread>],
+) {
+  proved require waits.size > 0 and followers.are_true_to(waits, waits.size - 1)
+  proved require can_be_met(needs, waits.size - 1)
+    and every need in needs { need.kind < threads.size }
+  claim never panics
+  claim followers.are_true_to(waits, waits.size - 1) and followers.size() == (old followers).size()
+
+  for need in needs {
+    tracked = need.last_users().filter(user => followers.is_tracked(user, waits.size - 1))
+    if tracked.is_empty() { continue }
+
+    holders = Set.of(threads[need.kind].filter_map(thread => thread.activities.last()))
+    for user in tracked {
+      if not holders.has(user) { followers.forget(user) }
+    }
+  }
+}
+
 // The newest activity's needs, with just the offers that its waits already make safe.
-fn costless_offers(waits: Waits, needs: [Need]) -> List<Need> {
+fn costless_offers(waits: Waits, followers: Followers, needs: [Need]) -> List<Need> {
   proved require waits.size > 0 and lead_up(waits) and can_be_met(needs, waits.size - 1)
+  proved require followers.are_true_to(waits, waits.size - 1)
   claim never panics
   claim are_costless_parts(waits, needs, result)
   claim every need in result { offered(need.offers) <= Int.max_value() }
 
   at = waits.size - 1
-  first = needs.flat_map(need => need.offers.filter_map(offer => offer.last_user)).min() else at
+  first = first_untracked(followers, needs, at)
   is_awaited = mark_awaited(waits, first, at)
   needs.map(need => Need {
     kind: need.kind,
     units: need.units,
-    offers: need.offers.filter(
-      offer => offer.last_user is not some(user) or is_awaited[user - first]
-    ),
+    offers: need.offers.filter(offer => {
+      user = offer.last_user else return true
+      if user < first { followers.is_awaited(waits, user) } else { is_awaited[user - first] }
+    }),
   })
 }
 
+// How far the activity at `at` has to look back.
+fn first_untracked(followers: Followers, needs: [Need], at: Size) -> Size {
+  proved require can_be_met(needs, at) and at <= followers.size()
+  claim never panics
+  claim result <= at
+    and every need in needs { are_tracked_before(followers, need.offers, result, at) }
+
+  var first = at
+  for need in needs {
+    for offer in need.offers {
+      if offer.last_user is some(user) and user < first and not followers.is_tracked(user, at) {
+        first = user
+      }
+    }
+  }
+
+  first
+}
+
 // Adds waits for the newest activity until all its needs are met.
-fn add_waits(edit waits: Waits, activities: [Activity], needs: [Need]) {
+fn add_waits(edit waits: Waits, followers: Followers, activities: [Activity], needs: [Need]) {
   proved require 0 < waits.size <= activities.size
     and lead_up(waits)
     and can_be_met(needs, waits.size - 1)
+  proved require followers.are_true_to(waits, waits.size - 1)
   claim never panics
   claim terminates
   claim have_same_past(waits, old waits) and lead_up(waits) and are_met(waits, needs)
@@ -203,7 +273,8 @@ fn add_waits(edit waits: Waits, activities: [Activity], needs: [Need]) {
     (old waits)[waits.size - 1].has(other) or any need in needs { is_offering(need, other) }
   }
 
-  while most_useful_wait(activities, needs, costless_offers(waits, needs)) is some(user) {
+  while most_useful_wait(activities, needs, costless_offers(waits, followers, needs))
+      is some(user) {
     decreases left_out(waits[waits.size - 1], waits.size)
 
     prove not awaits(waits, waits.size - 1, user)
@@ -287,9 +358,10 @@ fn held_back(need: Need, costless: Need) -> Map<Size, Int> {
 }
 
 // A later choice can make an earlier one needless. The first `own` waits are the timeline's.
-fn drop_needless_waits(edit waits: Waits, own: Size, needs: [Need]) {
+fn drop_needless_waits(edit waits: Waits, followers: Followers, own: Size, needs: [Need]) {
   proved require waits.size > 0 and lead_up(waits) and can_be_met(needs, waits.size - 1)
   proved require own <= waits[waits.size - 1].size and are_met(waits, needs)
+  proved require followers.are_true_to(waits, waits.size - 1)
   claim never panics
   claim have_same_past(waits, old waits) and are_met(waits, needs)
   claim (old waits)[waits.size - 1][..own].is_prefix_of(waits[waits.size - 1])
@@ -299,7 +371,7 @@ fn drop_needless_waits(edit waits: Waits, own: Size, needs: [Need]) {
   for position in reverse own..waits[at].size {
     spec before = waits
     user = waits[at].remove(position)
-    if costless_offers(waits, needs).any(need => need.shortfall() > 0) {
+    if costless_offers(waits, followers, needs).any(need => need.shortfall() > 0) {
       waits[at].insert(position, user)
       prove waits == before
     }

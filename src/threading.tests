@@ -34,6 +34,16 @@ test "a contact is waited for in place of something that can slip" {
   expect waits_for([2], [task(0, 10, [1]), contact(0, 20, [1]), task(30, 40, [1])])[2] == [1]
 }
 
+test "a unit that was left long ago is free just for those that follow its last user" {
+  var activities: List<Activity> = [task(0, 1, [1]), task(0, 1, [1])]
+  for at in 2..50 {
+    activities.push(task(at, at + 1, after: [if at == 2 { 1 } else { at - 1 }]))
+  }
+
+  expect waits_for([2], activities + [task(50, 51, [1], after: [49])])[50] == [49]
+  expect waits_for([2], activities + [task(50, 51, [2], after: [49])])[50] == [49, 0]
+}
+
 test "any number of units can be threaded" {
   most = Int.max_value()
   activities = [task(0, 10, [most - 1]), task(0, 10, [1]), task(10, 20, [most]), task(20, 30, [5])]

@@ -65,6 +65,12 @@ spec fn is_costless(waits: Waits, offer: Offer) -> Bool {
   offer.last_user is not some(user) or awaits(waits, waits.size - 1, user)
 }
 
+spec fn are_tracked_before(followers: Followers, offers: [Offer], first: Size, at: Size) -> Bool {
+  every offer in offers {
+    if offer.last_user is some(user) and user < first { followers.reach(user) == at }
+  }
+}
+
 spec fn costless_part(waits: Waits, need: Need) -> [Offer] {
   need.offers.filter(offer => is_costless(waits, offer))
 }
