@@ -83,7 +83,7 @@ fn propose(timeline: Timeline) -> (Waits, List<List<Thread>>) {
     proof costless_offers_will_do(activity, waits, needs, costless, threads)
     spec before = threads
     for done, need in costless {
-      // No kind is added or lost. The proof takes a long search without this.
+      // Handing over adds and loses no kind of equipment.
       invariant threads.size == before.size
       invariant every kind, of_kind in threads {
         if any each in costless[..done] { each.kind == kind } {
