@@ -1,22 +1,9 @@
 # Notes
 
 ## Open questions
-- **The old Python module wasn't supplied.** The one here is written from SPEC.md's description.
-  "All earlier users" is taken to mean those that are planned to end by the time the activity
-  starts, since waiting for one that overlaps it would forbid the original timeline. If the real
-  one does wait for those, every timeline with such an overlap will need `--no-compare`.
-- **How few is "fewer waits"?** The waits are chosen one activity at a time. Each is one that the
-  old module has too, but they may not be the fewest possible. Now and then one could be left out
-  altogether, by handing the units on differently.
 - **Which comes first, fewer waits or more room?** Fewer waits do. If one activity hands a contact
   both its antenna and its console just in time, it can't slip at all, even where two waits for
   activities that ended long before would have left it free.
-- **Should the totals count old waits that follow from others?** They do, which favors the new
-  waits. examples/orbit.json has 13 against 48, and would have 13 against 20.
-- **Is the table of units wanted for something like watts?** It's printed for all equipment, and
-  runs to hundreds of megabytes when a long timeline shares out thousands of units.
-- **What is a delay?** It's taken to be one activity that starts late, while everything else starts
-  as planned unless a wait pushes it.
 
 ## Rules that must always hold
 1. However we shift things, as long as we obey the waits, no equipment is asked for more units than
@@ -30,11 +17,15 @@
 ## Other rules
 - Activities are listed by planned start, and in the file's order where they start together.
 - A unit that's released at one minute can be taken at that same minute.
-- Each sample delay is tried by itself, on the original timeline.
+- The waits are chosen one activity at a time, and needn't be the fewest possible.
+- The table of units is printed for all equipment, however many units it has.
+- A sample delay, or a `--delay`, is one late start, tried by itself. Everything else starts as
+  planned unless a wait pushes it.
 - A delay that runs into several things names just one of them.
 - The totals count each `after`, and every wait that the old module gives, even one that follows
   from its others.
 - Names are printed as they are, so one that has ", " or " > " in it looks like two.
+- The old module's "earlier users" are those that are planned to end by the activity's start.
 - The old module has no limit on its time or memory.
 - The old module counts as failing, with exit code 3 and no report, if one of the new waits doesn't
   follow from its own. Rule 6 couldn't be promised against such waits.

@@ -30,6 +30,8 @@ the totals, and how sample delays spread. examples/orbit.txt has the whole repor
     warm-tanks     40  moves 1 other, 5 min in all    moves 3 others, 60 min in all
     ranging        25  moves nothing else             would miss north-pass
 
+The totals count every wait that the old module gives, so its 48 include waits that follow from others.
+
 "Can slip" is the latest start less the planned one. Activities that wait for one another share that
 room. With no `--delay`, up to ten activities from across the timeline are each tried late by their
 own duration.
