@@ -1,0 +1,229 @@
+// Timelines whose whole report was given by the owner.
+import server/scenarios { CommandResult, run_command }
+import ./main
+
+fn expect_report(timeline: Str, options: Str, report: Str) {
+  scenarios.run(main.main, autostart: false, () => {
+    expect run_command("- {options}", input: timeline) == CommandResult { stdout: report }
+  })
+}
+
+test "a contact takes idle equipment, and not what's released just in time" with scenarios {
+  timeline = `
+    {"horizon": 200, "equipment": {"antenna": 2, "console": 2}, "activities": [
+      {"name": "ranging", "start": 0, "duration": 20, "uses": {"antenna": 1}},
+      {"name": "logs", "start": 0, "duration": 20, "uses": {"console": 1}},
+      {"name": "upload", "start": 10, "duration": 90, "uses": {"antenna": 1, "console": 1}},
+      {"name": "pass", "start": 100, "duration": 20, "uses": {"antenna": 1, "console": 1},
+       "fixed": true}
+    ]}
+    `
+  report = `
+    Activity  Planned  Earliest  Latest  Can slip  Waits for
+    ranging         0         0      80        80
+    logs            0         0      80        80
+    upload         10         0     110       100
+    pass          100       100     100     fixed  ranging, logs
+
+    Equipment  Unit  Used in turn by
+    antenna    1     ranging > pass
+    antenna    2     upload
+    console    1     logs > pass
+    console    2     upload
+
+    In all    New waits  Old waits
+    Waits             2          3
+    Can slip        260        160
+
+    Starts late   By  New waits           Old waits
+    upload         1  moves nothing else  would miss pass
+    upload       100  moves nothing else  would miss pass
+    ranging       80  moves nothing else  moves nothing else
+    ranging       81  would miss pass     would miss pass
+
+    `
+  expect_report(
+    timeline,
+    "--delay upload=1 --delay upload=100 --delay ranging=80 --delay ranging=81",
+    report,
+  )
+}
+
+test "a contact waits for two activities to gain even one minute" with scenarios {
+  timeline = `
+    {"horizon": 150, "equipment": {"antenna": 4}, "activities": [
+      {"name": "east", "start": 0, "duration": 20, "uses": {"antenna": 1}},
+      {"name": "west", "start": 0, "duration": 59, "uses": {"antenna": 1}},
+      {"name": "array", "start": 10, "duration": 50, "uses": {"antenna": 2}},
+      {"name": "pass", "start": 60, "duration": 20, "uses": {"antenna": 2}, "fixed": true}
+    ]}
+    `
+  report = `
+    Activity  Planned  Earliest  Latest  Can slip  Waits for
+    east            0         0      40        40
+    west            0         0       1         1
+    array          10         0     100        90
+    pass           60        60      60     fixed  east, west
+
+    Equipment  Unit  Used in turn by
+    antenna    1     east > pass
+    antenna    2     west > pass
+    antenna    3-4   array
+
+    In all    New waits  Old waits
+    Waits             2          3
+    Can slip        131         41
+
+    Starts late  By  New waits           Old waits
+    array        30  moves nothing else  would miss pass
+    west          1  moves nothing else  moves nothing else
+    west          2  would miss pass     would miss pass
+
+    `
+  expect_report(timeline, "--delay array=30 --delay west=1 --delay west=2", report)
+}
+
+test "a contact has one cutoff for all of its equipment" with scenarios {
+  timeline = `
+    {"horizon": 200, "equipment": {"antenna": 2, "console": 2}, "activities": [
+      {"name": "ranging", "start": 0, "duration": 20, "uses": {"antenna": 1}},
+      {"name": "logs", "start": 0, "duration": 100, "uses": {"console": 1}},
+      {"name": "upload", "start": 10, "duration": 90, "uses": {"antenna": 1, "console": 1}},
+      {"name": "pass", "start": 100, "duration": 20, "uses": {"antenna": 1, "console": 1},
+       "fixed": true}
+    ]}
+    `
+  report = `
+    Activity  Planned  Earliest  Latest  Can slip  Waits for
+    ranging         0         0     180       180
+    logs            0         0     100       100
+    upload         10         0      10         0
+    pass          100       100     100     fixed  upload
+
+    Equipment  Unit  Used in turn by
+    antenna    1     ranging
+    antenna    2     upload > pass
+    console    1     logs
+    console    2     upload > pass
+
+    In all    New waits  Old waits
+    Waits             1          3
+    Can slip        280         80
+
+    Starts late  By  New waits           Old waits
+    upload        1  would miss pass     would miss pass
+    logs          1  moves nothing else  would miss pass
+
+    `
+  expect_report(timeline, "--delay upload=1 --delay logs=1", report)
+}
+
+test "a unit that a contact used last counts as released from the start" with scenarios {
+  timeline = `
+    {"horizon": 200, "equipment": {"antenna": 2, "console": 2}, "activities": [
+      {"name": "ranging", "start": 0, "duration": 20, "uses": {"antenna": 1}},
+      {"name": "logs", "start": 0, "duration": 20, "uses": {"console": 1}},
+      {"name": "upload", "start": 10, "duration": 90, "uses": {"antenna": 1, "console": 1},
+       "fixed": true},
+      {"name": "pass", "start": 100, "duration": 20, "uses": {"antenna": 1, "console": 1},
+       "fixed": true}
+    ]}
+    `
+  report = `
+    Activity  Planned  Earliest  Latest  Can slip  Waits for
+    ranging         0         0     180       180
+    logs            0         0     180       180
+    upload         10        10      10     fixed
+    pass          100       100     100     fixed  upload
+
+    Equipment  Unit  Used in turn by
+    antenna    1     ranging
+    antenna    2     upload > pass
+    console    1     logs
+    console    2     upload > pass
+
+    In all    New waits  Old waits
+    Waits             1          3
+    Can slip        360        160
+
+    Starts late  By  New waits           Old waits
+    ranging      90  moves nothing else  would miss pass
+
+    `
+  expect_report(timeline, "--delay ranging=90", report)
+}
+
+test "a unit counts as released from the start if the contact follows its user anyway"
+    with scenarios {
+  timeline = `
+    {"horizon": 200, "equipment": {"antenna": 2, "console": 2}, "activities": [
+      {"name": "ranging", "start": 0, "duration": 20, "uses": {"antenna": 1}},
+      {"name": "logs", "start": 0, "duration": 20, "uses": {"console": 1}},
+      {"name": "upload", "start": 10, "duration": 80, "uses": {"antenna": 1, "console": 1}},
+      {"name": "verify", "start": 90, "duration": 5, "uses": {}, "after": ["upload"]},
+      {"name": "pass", "start": 100, "duration": 20, "uses": {"antenna": 1, "console": 1},
+       "fixed": true, "after": ["verify"]}
+    ]}
+    `
+  report = `
+    Activity  Planned  Earliest  Latest  Can slip  Waits for
+    ranging         0         0     180       180
+    logs            0         0     180       180
+    upload         10         0      15         5
+    verify         90        80      95         5  upload
+    pass          100       100     100     fixed  verify
+
+    Equipment  Unit  Used in turn by
+    antenna    1     ranging
+    antenna    2     upload > pass
+    console    1     logs
+    console    2     upload > pass
+
+    In all    New waits  Old waits
+    Waits             2          5
+    Can slip        370        170
+
+    Starts late  By  New waits                    Old waits
+    upload        5  moves 1 other, 5 min in all  moves 1 other, 5 min in all
+    ranging      90  moves nothing else           would miss pass
+
+    `
+  expect_report(timeline, "--delay upload=5 --delay ranging=90", report)
+}
+
+test "a late `after` doesn't move a contact's cutoff" with scenarios {
+  timeline = `
+    {"horizon": 200, "equipment": {"antenna": 2, "console": 2}, "activities": [
+      {"name": "ranging", "start": 0, "duration": 20, "uses": {"antenna": 1}},
+      {"name": "logs", "start": 0, "duration": 20, "uses": {"console": 1}},
+      {"name": "upload", "start": 10, "duration": 80, "uses": {"antenna": 1, "console": 1}},
+      {"name": "slew", "start": 90, "duration": 10, "uses": {}},
+      {"name": "pass", "start": 100, "duration": 20, "uses": {"antenna": 1, "console": 1},
+       "fixed": true, "after": ["slew"]}
+    ]}
+    `
+  report = `
+    Activity  Planned  Earliest  Latest  Can slip  Waits for
+    ranging         0         0      80        80
+    logs            0         0      80        80
+    upload         10         0     120       110
+    slew           90         0      90         0
+    pass          100       100     100     fixed  ranging, logs, slew
+
+    Equipment  Unit  Used in turn by
+    antenna    1     ranging > pass
+    antenna    2     upload
+    console    1     logs > pass
+    console    2     upload
+
+    In all    New waits  Old waits
+    Waits             3          4
+    Can slip        270        170
+
+    Starts late  By  New waits           Old waits
+    upload       30  moves nothing else  would miss pass
+    slew          1  would miss pass     would miss pass
+
+    `
+  expect_report(timeline, "--delay upload=30 --delay slew=1", report)
+}
