@@ -135,6 +135,10 @@ fn read_tables(report: Str) -> List<List<Row>> {
   split_list(report, "\n\n").map(table => table.lines()[1..].map(line => split_list(line, "  ")))
 }
 
+fn read_waits(windows: [Row]) -> NamedWaits {
+  Map.of(windows, row => (row[0], Set.of(split_list(row.get(5) else "", ","))))
+}
+
 fn number(cell: Str) -> Int { cell.to_int() else panic("not a number") }
 
 fn check_windows(file: File, waits: NamedWaits, rows: [Row]) {
@@ -176,6 +180,36 @@ fn check_threads(file: File, waits: NamedWaits, rows: [Row]) {
   expect given == Map.of(users, entry => (entry.name, entry.uses))
 }
 
+// The minute at which each unit of this kit is released for the contact, if it's free by its start.
+fn releases(file: File, waits: NamedWaits, rows: [Row], contact: Entry, kit: Str) -> List<Int> {
+  listed = file.in_order()
+  before = listed[..listed.find(contact) else panic("not in the file")]
+  rows.filter(row => row[0] == kit).flat_map(row => {
+    range = split_list(row[1], "-").map(end => number(end))
+    units = range[range.size - 1] - range[0] + 1
+    users = split_list(row[2], ">")
+    last = before.last_where(entry => users.has(entry.name)) else return List.filled(units, 0)
+    if last.end() > contact.start { return [] }
+
+    is_followed = contact.after.any(own => own == last.name or follows(waits, own, last.name))
+    List.filled(units, if last.fixed or is_followed { 0 } else { last.end() })
+  })
+}
+
+// `rows` is the table of units.
+fn check_cutoffs(file: File, waits: NamedWaits, rows: [Row]) {
+  for contact in file.activities.filter(entry => entry.fixed) {
+    enough_at = contact.uses.map((kit, units) => {
+      releases(file, waits, rows, contact, kit).sorted()[units - 1]
+    })
+
+    cutoff = enough_at.max() else 0
+    for other in file.activities.filter(entry => waits[contact.name].has(entry.name)) {
+      expect contact.after.has(other.name) or other.fixed or other.end() <= cutoff
+    }
+  }
+}
+
 fn check_totals(file: File, waits: NamedWaits, rows: [Row], column: Size) {
   expect number(rows[0][column]) == waits.values().sum(others => others.size)
   expect number(rows[1][column])
@@ -212,7 +246,7 @@ test "every cell of the report is what the model says" (seed: Int) with scenario
     run = run_command("- {options}", input: json.encode(file))
     expect (run.exit_code, run.stderr) == (0, "")
     [windows, threads, totals, spreads] = read_tables(run.stdout) else panic("not four tables")
-    waits = Map.of(windows, row => (row[0], Set.of(split_list(row.get(5) else "", ","))))
+    waits = read_waits(windows)
     frozen = old_waits(file)
 
     check_windows(file, waits, windows)
@@ -226,6 +260,20 @@ test "every cell of the report is what the model says" (seed: Int) with scenario
       expect outcomes(file, frozen, row[0], number(row[1])).has(row[3])
       expect is_no_worse(row[2], row[3])
     }
+  })
+}
+
+test "no contact is given a wait that ends after its cutoff" (seed: Int) with scenarios {
+  var rng = random.new(seed)
+  var file = draw_file(edit rng)
+
+  // Spare units and many contacts make for more choices.
+  for edit entry in file.activities { entry.fixed = rng.below(3) == 0 }
+  for _, edit units in file.equipment { units += rng.below(3) }
+  scenarios.run(main.main, autostart: false, () => {
+    report = run_command("- --no-compare", input: json.encode(file)).stdout
+    [windows, threads, ..] = read_tables(report) else panic("no tables")
+    check_cutoffs(file, read_waits(windows), threads)
   })
 }
 
