@@ -1,9 +1,7 @@
 # Notes
 
 ## Open questions
-- **Which comes first, fewer waits or more room?** Fewer waits do. If one activity hands a contact
-  both its antenna and its console just in time, it can't slip at all, even where two waits for
-  activities that ended long before would have left it free.
+None.
 
 ## Rules that must always hold
 1. However we shift things, as long as we obey the waits, no equipment is asked for more units than
@@ -13,11 +11,18 @@
 4. A fixed contact never moves. A delay that would move one is reported as not fitting.
 5. The earliest and latest starts are true: each can be reached, and nothing outside them works.
 6. A delay moves only what it has to, and never more than it did with the old module.
+7. Apart from its `after`, a contact is never given a wait for a movable activity that ends later
+   than its cutoff, which README.md defines.
 
 ## Other rules
 - Activities are listed by planned start, and in the file's order where they start together.
 - A unit that's released at one minute can be taken at that same minute.
 - The waits are chosen one activity at a time, and needn't be the fewest possible.
+- Within a contact's cutoff, and for every movable activity, the next wait is for whichever frees the
+  largest share of what's still missing. Between equals it's for a fixed contact, then for the one
+  that ends first, and then for the one that's listed first.
+- The cutoff limits a contact's own waits. If it waits for another contact, it follows whatever that
+  one does, and may take those activities' units however late they end.
 - The table of units is printed for all equipment, however many units it has.
 - A sample delay, or a `--delay`, is one late start, tried by itself. Everything else starts as
   planned unless a wait pushes it.

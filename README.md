@@ -62,6 +62,16 @@ Names are unique, and an activity lasts at least a minute. The other three field
 gives the units that it holds throughout, `after` names what it has to follow whatever the equipment,
 and `fixed` marks a contact that can't move.
 
+## Room before a contact
+For a fixed contact, room comes before fewer waits. Apart from its `after`, it's given no wait for a
+movable activity that's planned to end later than its *cutoff*. That's the earliest minute by which
+enough units of every kind that it uses are released.
+
+The units are taken as the activities listed before the contact left them, without any that are still
+in use at its start. Each is released at the planned end of its last user. It counts as released at
+minute 0 if it's unused, if its last user is a fixed contact, or if the contact follows that user anyway
+through its `after`.
+
 ## What's proved
 The proofs start from the timeline as it was read, and stop at the values that go into the report.
 

@@ -1,16 +1,16 @@
 // Threads the activities through the units of equipment, in order of their planned starts.
 //
 // A unit costs an activity nothing if it's unused, or if its last user is already awaited, directly
-// or through others. Waits are only added until enough units are like that. `Plan.checked` decides
-// whether the outcome is safe. The claims here show that it always passes, whichever wait is
-// thought best.
+// or through others. Waits are only added until enough units are like that, and never for a movable
+// activity that ends after the cutoff. `Plan.checked` decides whether the outcome is safe. The
+// claims here show that it always passes, whichever wait is thought best.
 import ./followers { Followers }
 import ./network { Network, Waits, are_among, awaits, lead_up, mark_awaited }
 import ./plan {
   Plan, Thread, busy_units, busy_units_are_in_use, have_reasons, is_line, is_on, serve, serve_all,
   share_equipment, still_serve, units_given, units_in_use,
 }
-import ./timeline { Activity, Timeline, Units }
+import ./timeline { Activity, Minutes, Timeline, Units }
 
 part proofs/threading
 
@@ -74,7 +74,8 @@ fn propose(timeline: Timeline) -> (Waits, List<List<Thread>>) {
     track_distant_users(edit followers, waits, needs)
     spec past = waits
     waits.push(activity.after)
-    add_waits(edit waits, followers, timeline.activities, needs)
+    cutoff = find_cutoff(waits, followers, timeline.activities, needs)
+    add_waits(edit waits, followers, timeline.activities, needs, cutoff)
     drop_needless_waits(edit waits, followers, activity.after.size, needs)
     prove are_proper(timeline, waits) and are_among(past, waits)
 
@@ -260,8 +261,57 @@ fn first_untracked(followers: Followers, needs: [Need], at: Size) -> Size {
   first
 }
 
+// The latest that a movable activity may end, if the newest is to be given a wait for it. For a
+// contact, that's as soon as enough units of every kind are released, so that it's left the most
+// room. Its waits have to be just its `after` so far.
+fn find_cutoff(
+  waits: Waits,
+  followers: Followers,
+  activities: [Activity],
+  needs: [Need],
+) -> Minutes {
+  newest = activities[waits.size - 1]
+  if not newest.is_fixed { return newest.planned.start }
+
+  var cutoff: Minutes = 0
+  for position, costless in costless_offers(waits, followers, needs) {
+    followed = Set.of(costless.last_users())
+    releases = needs[position].offers.map(offer => Release {
+      units: offer.units,
+      minute: match offer.last_user {
+        some(user) if not followed.has(user) and not activities[user].is_fixed =>
+          activities[user].planned.end
+        else => 0
+      },
+    })
+
+    cutoff = max(cutoff, first_minute_with(releases, costless.units))
+  }
+
+  cutoff
+}
+
+data Release { units: Units, minute: Minutes }
+
+// The earliest minute by which this many units are released.
+fn first_minute_with(releases: [Release], units: Units) -> Minutes {
+  var missing: Int = units
+  for release in releases.sorted_by(release => release.minute) {
+    if release.units >= missing { return release.minute }
+    missing -= release.units
+  }
+
+  panic("too few units are released")
+}
+
 // Adds waits for the newest activity until all its needs are met.
-fn add_waits(edit waits: Waits, followers: Followers, activities: [Activity], needs: [Need]) {
+fn add_waits(
+  edit waits: Waits,
+  followers: Followers,
+  activities: [Activity],
+  needs: [Need],
+  cutoff: Minutes,
+) {
   proved require 0 < waits.size <= activities.size
     and lead_up(waits)
     and can_be_met(needs, waits.size - 1)
@@ -274,7 +324,7 @@ fn add_waits(edit waits: Waits, followers: Followers, activities: [Activity], ne
     (old waits)[waits.size - 1].has(other) or any need in needs { is_offering(need, other) }
   }
 
-  while most_useful_wait(activities, needs, costless_offers(waits, followers, needs))
+  while most_useful_wait(activities, needs, costless_offers(waits, followers, needs), cutoff)
       is some(user) {
     decreases left_out(waits[waits.size - 1], waits.size)
 
@@ -288,7 +338,12 @@ fn add_waits(edit waits: Waits, followers: Followers, activities: [Activity], ne
 // Chooses the user that frees the largest share of what's still missing, over all kinds of
 // equipment, so that one wait can do for several. Between equals, a fixed contact is best, as it
 // passes on no delay, and then the one that ends first, as it leaves the longest gap.
-fn most_useful_wait(activities: [Activity], needs: [Need], costless: [Need]) -> Size? {
+fn most_useful_wait(
+  activities: [Activity],
+  needs: [Need],
+  costless: [Need],
+  cutoff: Minutes,
+) -> Size? {
   proved require costless.size == needs.size and can_be_met(needs, activities.size)
   proved require every need in costless { offered(need.offers) <= Int.max_value() }
   claim never panics
@@ -318,6 +373,7 @@ fn most_useful_wait(activities: [Activity], needs: [Need], costless: [Need]) -> 
     if missing == 0 { continue }
 
     for user, units in held_back(need, costless[position]) {
+      if not activities[user].is_fixed and activities[user].planned.end > cutoff { continue }
       shares.get_or_insert(user, 0.0) += F64(min(units, missing)) / F64(missing)
     }
   }

@@ -34,6 +34,16 @@ test "a contact is waited for in place of something that can slip" {
   expect waits_for([2], [task(0, 10, [1]), contact(0, 20, [1]), task(30, 40, [1])])[2] == [1]
 }
 
+test "a unit that's released after a contact's cutoff is still taken if it needs no wait" {
+  activities = [
+    task(0, 10, [1, 0]),
+    task(0, 20, [1, 0]),
+    contact(20, 30, [0, 1], after: [1]),
+    contact(30, 40, [1, 1]),
+  ]
+  expect waits_for([2, 1], activities)[3] == [2]
+}
+
 test "a unit that was left long ago is free just for those that follow its last user" {
   var activities: List<Activity> = [task(0, 1, [1]), task(0, 1, [1])]
   for at in 2..50 {
