@@ -230,7 +230,7 @@ fn costless_offers(waits: Waits, followers: Followers, needs: [Need]) -> List<Ne
   claim every need in result { offered(need.offers) <= Int.max_value() }
 
   at = waits.size - 1
-  first = first_untracked(followers, needs, at)
+  first = look_back_limit(followers, needs, at, waits[at].size)
   is_awaited = mark_awaited(waits, first, at)
   needs.map(need => Need {
     kind: need.kind,
@@ -242,8 +242,9 @@ fn costless_offers(waits: Waits, followers: Followers, needs: [Need]) -> List<Ne
   })
 }
 
-// How far the activity at `at` has to look back.
-fn first_untracked(followers: Followers, needs: [Need], at: Size) -> Size {
+// How far the activity at `at` looks back. Marks cost a step for each offer and each of its waits,
+// so with many of both, looking back is quicker even for a user that's tracked.
+fn look_back_limit(followers: Followers, needs: [Need], at: Size, wait_count: Size) -> Size {
   proved require can_be_met(needs, at) and at <= followers.size()
   claim never panics
   claim result <= at
@@ -252,7 +253,9 @@ fn first_untracked(followers: Followers, needs: [Need], at: Size) -> Size {
   var first = at
   for need in needs {
     for offer in need.offers {
-      if offer.last_user is some(user) and user < first and not followers.is_tracked(user, at) {
+      user = offer.last_user else continue
+      if user >= first { continue }
+      if not followers.is_tracked(user, at) or (at - user) / need.offers.size < wait_count {
         first = user
       }
     }

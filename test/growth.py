@@ -31,6 +31,15 @@ def with_idle_console(count):
     return dict(horizon=10 * count, equipment={"antenna": 1, "console": 2}, activities=activities)
 
 
+def with_idle_watts(fixed):
+    """The last activity can wait for one that ends just in time, or for 3,000 that are listed long before."""
+    activities = [dict(name=f"w{number}", start=0, duration=5, uses={"watts": 1}) for number in range(3_000)]
+    activities.append(dict(name="bake", start=0, duration=50, uses={"watts": 3_000}))
+    activities += [dict(name=f"a{number}", start=10, duration=5) for number in range(100_000)]
+    activities.append(dict(name="last", start=50, duration=5, uses={"watts": 3_000}, fixed=fixed))
+    return dict(horizon=100, equipment={"watts": 6_000}, activities=activities)
+
+
 def draw_jobs(rng, equipment):
     """What each kind of activity uses, and the series, if any, in which each has to follow the last."""
     jobs = []
@@ -78,3 +87,6 @@ def draw_timeline(seed, count):
 check_growth("an idle console", with_idle_console)
 for seed in range(12):
     check_growth(f"mission {seed}", lambda count: draw_timeline(seed, count))
+
+movable, contact = (cpu_seconds(with_idle_watts(fixed)) for fixed in (False, True))
+assert contact < 6 * movable, f"{movable:.2f} s with one wait, but {contact:.2f} s with a contact's 3,000"
