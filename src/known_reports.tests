@@ -227,3 +227,34 @@ test "a late `after` doesn't move a contact's cutoff" with scenarios {
     `
   expect_report(timeline, "--delay upload=30 --delay slew=1", report)
 }
+
+test "names with a comma, a `>` or a double quote are quoted in lists" with scenarios {
+  timeline = `
+    {"horizon": 60, "equipment": {"console": 1}, "activities": [
+      {"name": "slew, settle", "start": 0, "duration": 10, "uses": {"console": 1}},
+      {"name": "temp > 5", "start": 10, "duration": 10, "uses": {"console": 1}},
+      {"name": "aim 12\" dish\\A", "start": 20, "duration": 10, "uses": {"console": 1}},
+      {"name": "send\\B", "start": 30, "duration": 10, "uses": {"console": 1},
+       "after": ["slew, settle"]}
+    ]}
+    `
+  report = `
+    Activity        Planned  Earliest  Latest  Can slip  Waits for
+    slew, settle          0         0      20        20
+    temp > 5             10        10      30        20  "slew, settle"
+    aim 12" dish\A       20        20      40        20  "temp > 5"
+    send\B               30        30      50        20  "slew, settle", "aim 12\" dish\\A"
+
+    Equipment  Unit  Used in turn by
+    console    1     "slew, settle" > "temp > 5" > "aim 12\" dish\\A" > send\B
+
+    In all    New waits  Old waits
+    Waits             4          6
+    Can slip         80         80
+
+    Starts late   By  New waits                      Old waits
+    slew, settle   5  moves 3 others, 15 min in all  moves 3 others, 15 min in all
+
+    `
+  expect_report(timeline, "--delay 'slew, settle=5'", report)
+}

@@ -1,5 +1,6 @@
 import ./samples { contact, task, timeline_of }
 import ./threading { make_plan }
+import ./timeline { Activity }
 
 test "each activity has its window and its waits" {
   plan =
@@ -57,4 +58,17 @@ test "the totals set two networks side by side" {
     Can slip   30   20
 
     """
+}
+
+test "a unit's only user isn't mistaken for the word that marks it as spare" {
+  activities = [Activity { ..task(0, 10, [1, 1]), name: "(spare)" }, task(10, 20, [0, 1])]
+  plan = make_plan(timeline_of(100, [2, 1], activities))
+  expect threads_table(plan) == """
+    Equipment  Unit  Used in turn by
+    kit-0      1     "(spare)"
+    kit-0      2     (spare)
+    kit-1      1     (spare) > at-10
+
+    """
+  expect windows_table(plan.network).ends_with("  (spare)\n")
 }
