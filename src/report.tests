@@ -1,4 +1,4 @@
-import ./samples { contact, task, timeline_of }
+import ./samples { Sketch, contact, sketched, task, timeline_of }
 import ./threading { make_plan }
 import ./timeline { Activity }
 
@@ -71,4 +71,65 @@ test "a unit's only user isn't mistaken for the word that marks it as spare" {
 
     """
   expect windows_table(plan.network).ends_with("  (spare)\n")
+}
+
+// Names are drawn from all that has a meaning in a list.
+table Piece | text: Str {
+  letter    | "a"
+  space     | " "
+  comma     | ","
+  arrow     | ">"
+  quote     | "\""
+  backslash | "\\"
+  spare     | "(spare)"
+}
+
+// The cells of the table's last column, which has this heading.
+fn last_column(table: Str, heading: Str) -> List<Text> {
+  from = table.find_bytes(heading) else panic("no such column")
+  table.lines()[1..].map(line => if line.size > from { "{line[from..]}" } else { "" })
+}
+
+// The first name in a list, and what follows it.
+fn read_name(list: Str, separator: Str) -> (Text, Str) {
+  if not list.starts_with("\"") {
+    end = list.find_bytes(separator) else list.size
+    return ("{list[..end]}", list[end..])
+  }
+
+  var name = "", at = 1
+  while list[at] != '"' {
+    if list[at] == '\\' { at += 1 }
+    name.add(list[at..at + 1])
+    at += 1
+  }
+
+  (name, list[at + 1..])
+}
+
+fn read_names(list: Str, separator: Str) -> List<Text> {
+  if list.is_empty() { return [] }
+  (name, rest) = read_name(list, separator)
+  [name] + read_names(rest.trim_prefix(separator), separator)
+}
+
+test "every list of names reads back as just those names" (
+  drawn: List<(Sketch, Piece, List<Piece>)>,
+) {
+  plain = sketched(drawn.map(each => each.0), 1)
+  activities = List.filled_by(drawn.size, at => {
+    name = ([drawn[at].1] + drawn[at].2.first_items(3)).map(piece => piece.text).join("")
+    Activity { ..plain.activities[at], name }
+  })
+
+  plan = make_plan(Timeline(plain.horizon, plain.equipment, activities))
+  waits = last_column(windows_table(plan.network), "Waits for")
+  expect waits.map(cell => read_names(cell, ", "))
+    == plan.network.waits.map(others => others.sorted().map(at => activities[at].name))
+
+  users = last_column(threads_table(plan), "Used in turn by")
+  expect users.map(cell => if cell == "(spare)" { List<Text>() } else { read_names(cell, " > ") })
+    == plan.threads.flat_map(of_kind => {
+      of_kind.map(thread => thread.activities.map(at => activities[at].name))
+    })
 }
