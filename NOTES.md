@@ -1,7 +1,9 @@
 # Notes
 
 ## Open questions
-None.
+- **Is it right to quote an activity that's named `(spare)`?** Names without a comma, a `>` or a double
+  quote were to stay as they are, but as a unit's only user this one would read as an unused unit,
+  against rule 8. So it's quoted there, and nowhere else.
 
 ## Rules that must always hold
 1. However we shift things, as long as we obey the waits, no equipment is asked for more units than
@@ -13,6 +15,7 @@ None.
 6. A delay moves only what it has to, and never more than it did with the old module.
 7. Apart from its `after`, a contact is never given a wait for a movable activity that ends later
    than its cutoff, which README.md defines.
+8. Every list of names in the report can be read back in just one way.
 
 ## Other rules
 - Activities are listed by planned start, and in the file's order where they start together.
@@ -29,7 +32,6 @@ None.
 - A delay that runs into several things names just one of them.
 - The totals count each `after`, and every wait that the old module gives, even one that follows
   from its others.
-- Names are printed as they are, so one that has ", " or " > " in it looks like two.
 - The old module's "earlier users" are those that are planned to end by the activity's start.
 - The old module has no limit on its time or memory.
 - The old module counts as failing, with exit code 3 and no report, if one of the new waits doesn't

@@ -36,6 +36,10 @@ The totals count every wait that the old module gives, so its 48 include waits t
 room. With no `--delay`, up to ten activities from across the timeline are each tried late by their
 own duration.
 
+Under "Waits for" and "Used in turn by", a name that has a comma, a `>` or a double quote is printed in
+double quotes, with a backslash before each double quote and backslash in it. A unit that nothing uses
+shows `(spare)`, and one whose only user has that name shows `"(spare)"`.
+
 The old module's waits grow with the square of the timeline: 10,000 activities take about 8 seconds
 and 800 MB. With `--no-compare`, which leaves it out, 100,000 take a second or two. Equipment with
 thousands of units takes longer, since each unit's users are listed. With 5,000 watts shared out in
@@ -114,6 +118,7 @@ The search's own answer is checked too, though it's proved always to pass.
 - The totals, the list of users in an overload's message, the printing and the exit codes.
   src/whole_report.tests reads every cell back and compares it with a slow model, and test/large.py
   reads back reports of up to 100,000 activities.
+- That each list of names reads back in just one way.
 - That the Python is told the right equipment, and makes each activity wait for just its earlier users.
 - That no added wait follows from the others. They may not be the fewest possible.
 - The speed. test/growth.py checks that the time grows in step with the timeline.

@@ -38,7 +38,7 @@ fn windows_table(network: Network) -> Text {
       "{earliest[at].start}",
       "{latest[at].start}",
       if activity.is_fixed { "fixed" } else { "{latest[at].start - activity.planned.start}" },
-      names(network.timeline, network.waits[at].sorted()).join(", "),
+      names_in_list(network.timeline, network.waits[at].sorted()).join(", "),
     ])
   }
 
@@ -56,16 +56,20 @@ fn threads_table(plan: Plan) -> Text {
       rows.push([
         equipment.name,
         if first == listed { "{first}" } else { "{first}-{listed}" },
-        if thread.activities.is_empty() {
-          "(spare)"
-        } else {
-          names(timeline, thread.activities).join(" > ")
-        },
+        users_in_turn(timeline, thread.activities),
       ])
     }
   }
 
   unicode.format_table(rows, [])
+}
+
+fn users_in_turn(timeline: Timeline, users: [Size]) -> Text {
+  spare = "(spare)"
+  if users.is_empty() { return spare }
+
+  list = names_in_list(timeline, users).join(" > ")
+  if list == spare { quoted(list) } else { list }  // Its only user has that name.
 }
 
 // A set of waits, and the heading of its column in the comparison.
@@ -127,6 +131,17 @@ pub fn overload_message(timeline: Timeline, overload: Overload) -> Text {
   "\"{equipment.name}\" has {limit}, but at minute {minute} {users.join(", ")}"
 }
 
-fn names(timeline: Timeline, activities: [Size]) -> List<Text> {
-  activities.map(at => timeline.activities[at].name)
+const list_marks = ascii_set(`,>"`)
+
+// A name is quoted if part of it could be taken for the list's own punctuation.
+fn names_in_list(timeline: Timeline, activities: [Size]) -> List<Text> {
+  activities.map(at => {
+    name = timeline.activities[at].name
+    if name.find_in(list_marks) is none { name } else { quoted(name) }
+  })
+}
+
+fn quoted(name: Str) -> Text {
+  escaped = name.replace(`\`, `\\`).replace(`"`, `\"`)
+  "\"{escaped}\""
 }

@@ -133,3 +133,10 @@ test "every list of names reads back as just those names" (
       of_kind.map(thread => thread.activities.map(at => activities[at].name))
     })
 }
+
+test "a name is quoted for any one of the marks, even with no space beside it" {
+  names: List<Text> = ["a,b", "a>b", `a"b`, `é\,`, `a\b`, "a b"]
+  timeline = timeline_of(10, [], names.map(name => Activity { ..task(0, 10), name }))
+  expect names_in_list(timeline, [0, 1, 2, 3, 4, 5])
+    == [`"a,b"`, `"a>b"`, `"a\"b"`, `"é\\,"`, `a\b`, "a b"]
+}
