@@ -24,6 +24,8 @@
 - Within a contact's cutoff, and for every movable activity, the next wait is for whichever frees the
   largest share of what's still missing. Between equals it's for a fixed contact, then for the one
   that ends first, and then for the one that's listed first.
+- A wait that the later choices make needless is dropped. Of the units that then need no more waits,
+  an activity takes those whose last users are listed last.
 - The cutoff limits a contact's own waits. If it waits for another contact, it follows whatever that
   one does, and may take those activities' units however late they end.
 - The table of units is printed for all equipment, however many units it has.

@@ -258,3 +258,32 @@ test "names with a comma, a `>` or a double quote are quoted in lists" with scen
     `
   expect_report(timeline, "--delay 'slew, settle=5'", report)
 }
+
+test "between equally useful waits, the one that ends first is chosen" with scenarios {
+  timeline = `
+    {"horizon": 100, "equipment": {"heater": 2}, "activities": [
+      {"name": "bake", "start": 0, "duration": 50, "uses": {"heater": 1}},
+      {"name": "warm", "start": 10, "duration": 10, "uses": {"heater": 1}},
+      {"name": "thaw", "start": 50, "duration": 20, "uses": {"heater": 1}}
+    ]}
+    `
+  report = `
+    Activity  Planned  Earliest  Latest  Can slip  Waits for
+    bake            0         0      50        50
+    warm           10         0      70        60
+    thaw           50        10      80        30  warm
+
+    Equipment  Unit  Used in turn by
+    heater     1     bake
+    heater     2     warm > thaw
+
+    In all    New waits  Old waits
+    Waits             1          2
+    Can slip        140        120
+
+    Starts late  By  New waits           Old waits
+    bake         10  moves nothing else  moves 1 other, 10 min in all
+
+    `
+  expect_report(timeline, "--delay bake=10", report)
+}

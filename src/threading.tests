@@ -34,6 +34,19 @@ test "a contact is waited for in place of something that can slip" {
   expect waits_for([2], [task(0, 10, [1]), contact(0, 20, [1]), task(30, 40, [1])])[2] == [1]
 }
 
+test "a late user that a contact follows anyway doesn't move its cutoff" {
+  activities = [
+    task(0, 10, [0, 1]),
+    task(0, 10, [0, 1]),
+    task(0, 20, [0, 2]),
+    task(0, 30, [1, 0]),
+    task(30, 40, after: [3]),
+  ]
+  followed: Size = each(3, 4)
+  expect waits_for([1, 4], activities + [contact(40, 50, [1, 2], after: [followed])])[5]
+    == [followed, 0, 1]
+}
+
 test "a unit that's released after a contact's cutoff is still taken if it needs no wait" {
   activities = [
     task(0, 10, [1, 0]),
