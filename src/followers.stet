@@ -99,7 +99,7 @@ proof fn marks_are_true(waits: Waits, user: Size, marks: [Bool]) {
 }
 
 // `awaits` is defined by the last wait on the way. The first one will do as well.
-proof fn awaits_by_first_step(waits: Waits, at: Size, user: Size) {
+pub proof fn awaits_by_first_step(waits: Waits, at: Size, user: Size) {
   require lead_up(waits), at < waits.size
   claim awaits(waits, at, user)
     == any other in waits[at] { other == user or awaits(waits, other, user) }

@@ -4,15 +4,16 @@
 // or through others. Waits are only added until enough units are like that, and never for a movable
 // activity that ends after the cutoff. `Plan.checked` decides whether the outcome is safe. The
 // claims here show that it always passes, whichever wait is thought best.
-import ./followers { Followers }
-import ./network { Network, Waits, are_among, awaits, lead_up, mark_awaited }
+import ./cutoffs { follows_anyway, is_released }
+import ./followers { Followers, awaits_by_first_step }
+import ./network { Network, Waits, are_among, awaits, lead_up, mark_awaited, still_awaits }
 import ./plan {
   Plan, Thread, busy_units, busy_units_are_in_use, have_reasons, is_line, is_on, serve, serve_all,
   share_equipment, still_serve, units_given, units_in_use,
 }
 import ./timeline { Activity, Minutes, Timeline, Units }
 
-part proofs/threading
+part proofs/threading, proofs/releases
 
 // The timeline itself asks for too much of this equipment, when this activity starts.
 pub data Overload { kind: Size, activity: Size }
@@ -273,21 +274,33 @@ fn find_cutoff(
   activities: [Activity],
   needs: [Need],
 ) -> Minutes {
+  proved require lead_up(waits) and has_only_own_waits(activities, waits)
+  proved require can_be_met(needs, waits.size - 1) and are_free(activities, waits.size - 1, needs)
+  proved require followers.are_true_to(waits, waits.size - 1)
+  claim never panics
+  claim are_released(activities, waits, needs, result)
+  claim if activities[waits.size - 1].is_fixed {
+    every minute: Minutes {
+      if are_released(activities, waits, needs, minute) { result <= minute }
+    }
+  }
+
   newest = activities[waits.size - 1]
-  if not newest.is_fixed { return newest.planned.start }
+  if not newest.is_fixed {
+    prove are_released(activities, waits, needs, newest.planned.start)
+    return newest.planned.start
+  }
 
   var cutoff: Minutes = 0
   for position, costless in costless_offers(waits, followers, needs) {
-    followed = Set.of(costless.last_users())
-    releases = needs[position].offers.map(offer => Release {
-      units: offer.units,
-      minute: match offer.last_user {
-        some(user) if not followed.has(user) and not activities[user].is_fixed =>
-          activities[user].planned.end
-        else => 0
-      },
-    })
+    invariant every minute: Minutes {
+      (cutoff <= minute) == every need in needs[..position] {
+        need.units <= released(activities, waits, need.offers, minute)
+      }
+    }
 
+    releases = find_releases(activities, needs[position], costless)
+    proof releases_are_true(activities, waits, needs[position], costless, releases)
     cutoff = max(cutoff, first_minute_with(releases, costless.units))
   }
 
@@ -296,11 +309,49 @@ fn find_cutoff(
 
 data Release { units: Units, minute: Minutes }
 
+// An offer counts as released at minute 0 if it's costless already, or comes from a fixed contact.
+fn find_releases(activities: [Activity], need: Need, costless: Need) -> List<Release> {
+  proved require every offer in need.offers {
+    if offer.last_user is some(user) { user < activities.size }
+  }
+
+  claim never panics
+  claim are_releases_of(activities, need, costless, result)
+
+  followed = Set.of(costless.last_users())
+  prove every user: Size { followed.has(user) == is_offering(costless, user) }
+  need.offers.map(offer => Release {
+    units: offer.units,
+    minute: match offer.last_user {
+      some(user) if not followed.has(user) and not activities[user].is_fixed =>
+        activities[user].planned.end
+      else => 0
+    },
+  })
+}
+
 // The earliest minute by which this many units are released.
 fn first_minute_with(releases: [Release], units: Units) -> Minutes {
+  proved require units <= releases.sum(release => release.units)
+  claim never panics
+  claim every minute: Minutes { (result <= minute) == (units <= units_by(releases, minute)) }
+
+  in_order = releases.sorted_by(release => release.minute)
+  prove every minute: Minutes { units_by(in_order, minute) == units_by(releases, minute) }
   var missing: Int = units
-  for release in releases.sorted_by(release => release.minute) {
-    if release.units >= missing { return release.minute }
+  for done, release in in_order {
+    invariant 0 < missing and missing == units - in_order[..done].sum(each => each.units)
+
+    if release.units >= missing {
+      prove every minute: Minutes {
+        (release.minute <= minute) == (units <= units_by(in_order, minute))
+      } by {
+        units_by_in_order(in_order, done, minute)
+      }
+
+      return release.minute
+    }
+
     missing -= release.units
   }
 
@@ -319,12 +370,15 @@ fn add_waits(
     and lead_up(waits)
     and can_be_met(needs, waits.size - 1)
   proved require followers.are_true_to(waits, waits.size - 1)
+  proved require has_only_own_waits(activities, waits)
+    and are_released(activities, waits, needs, cutoff)
   claim never panics
   claim terminates
   claim have_same_past(waits, old waits) and lead_up(waits) and are_met(waits, needs)
   claim (old waits)[waits.size - 1].is_prefix_of(waits[waits.size - 1])
   claim every other in waits[waits.size - 1] {
-    (old waits)[waits.size - 1].has(other) or any need in needs { is_offering(need, other) }
+    (old waits)[waits.size - 1].has(other)
+      or (is_within(activities, other, cutoff) and any need in needs { is_offering(need, other) })
   }
 
   while most_useful_wait(activities, needs, costless_offers(waits, followers, needs), cutoff)
@@ -335,6 +389,10 @@ fn add_waits(
     spec before = waits[waits.size - 1]
     waits[waits.size - 1].push(user)
     proof one_fewer_left(before, user, waits.size)
+  }
+
+  prove every need in needs { need.units <= offered(costless_part(waits, need)) } by {
+    released_offers_will_do(activities, old waits, waits, need, cutoff)
   }
 }
 
@@ -351,31 +409,43 @@ fn most_useful_wait(
   proved require every need in costless { offered(need.offers) <= Int.max_value() }
   claim never panics
   claim if result is some(user) {
-    any position, need in needs {
+    is_within(activities, user, cutoff) and any position, need in needs {
       is_offering(need, user) and not is_offering(costless[position], user)
     }
   }
 
   claim if result is none {
-    every position, need in needs { no_wait_helps(need, costless[position]) }
+    every position, need in needs { no_wait_helps(activities, need, costless[position], cutoff) }
   }
 
   var shares = Map<Size, F64>()
   for position, need in needs {
     invariant every user, _ in shares {
-      any done, each in needs {
+      is_within(activities, user, cutoff) and any done, each in needs {
         is_offering(each, user) and not is_offering(costless[done], user)
       }
     }
 
     invariant if shares.is_empty() {
-      every done in 0..position { no_wait_helps(needs[done], costless[done]) }
+      every done in 0..position {
+        no_wait_helps(activities, needs[done], costless[done], cutoff)
+      }
     }
 
     missing = costless[position].shortfall()
     if missing == 0 { continue }
 
-    for user, units in held_back(need, costless[position]) {
+    held = held_back(need, costless[position])
+    for user, units in held {
+      invariant if shares.is_empty() {
+        (every done in 0..position {
+          no_wait_helps(activities, needs[done], costless[done], cutoff)
+        })
+          and every other, _ in held {
+            _rest.has(other) or not is_within(activities, other, cutoff)
+          }
+      }
+
       if not activities[user].is_fixed and activities[user].planned.end > cutoff { continue }
       shares.get_or_insert(user, 0.0) += F64(min(units, missing)) / F64(missing)
     }
