@@ -86,6 +86,9 @@ The proofs start from the timeline as it was read, and stop at the values that g
 - The original timeline is allowed, every `after` is kept, and the waits never form a circle.
 - Every unit is on one thread, each activity is on as many units as it uses, and each user of a unit
   waits for the one before it, directly or through others.
+- Apart from its `after`, a contact is never given a wait for a movable activity that ends later than
+  its cutoff, as worked out from those threads. Its `after`, or a contact that it waits for, can still
+  make it follow one.
 
 **Windows and delays.**
 - The earliest starts together are an allowed timing, and so are the latest. Fixed contacts keep their
@@ -111,7 +114,7 @@ Nothing is proved about the Python. A run checks that its waits allow the origin
 each new wait follows from them, and otherwise exits with 3. It's proved that no comparison is printed
 without that. The Python runs in a sandbox with no access to your files or the network.
 
-The search's own answer is checked too, though it's proved always to pass.
+The search's own answer is checked for safety too, though it's proved always to pass.
 
 ## What's only tested
 - That the file and `--delay` are read as they were meant, and which sample delays are chosen.
@@ -120,5 +123,7 @@ The search's own answer is checked too, though it's proved always to pass.
   reads back reports of up to 100,000 activities.
 - That each list of names reads back in just one way.
 - That the Python is told the right equipment, and makes each activity wait for just its earlier users.
+- Which of the waits that a cutoff allows are chosen, and which a movable activity gets.
+  src/choice_of_waits.tests compares them with a slow model.
 - That no added wait follows from the others. They may not be the fewest possible.
 - The speed. test/growth.py checks that the time grows in step with the timeline.

@@ -4,7 +4,11 @@
 // or through others. Waits are only added until enough units are like that, and never for a movable
 // activity that ends after the cutoff. `Plan.checked` decides whether the outcome is safe. The
 // claims here show that it always passes, whichever wait is thought best.
-import ./cutoffs { follows_anyway, is_released }
+import ./cutoffs {
+  follows_anyway, has_enough_by, have_same_history, is_released, is_within, keep_cutoffs,
+  keeps_cutoff, kept_by_same_history, kept_by_same_waits, new_user_keeps_history, same_cutoff,
+  units_released,
+}
 import ./followers { Followers, awaits_by_first_step }
 import ./network { Network, Waits, are_among, awaits, lead_up, mark_awaited, still_awaits }
 import ./plan {
@@ -40,9 +44,15 @@ pub fn make_plan(take timeline: Timeline) -> Plan {
   claim if fails Overload(overload) { is_overloaded(old timeline, overload) }
   claim if succeeds { identical(result.network.timeline, old timeline) }
 
+  // **Apart from its `after`, no contact waits for a movable activity that ends after its cutoff.**
+  claim if succeeds {
+    keep_cutoffs(result.network.timeline.activities, result.network.waits, result.threads)
+  }
+
   (waits, threads) = propose(timeline)
   network = Network.checked(timeline, waits) else panic("a new wait breaks the original timeline")
   proof still_serve(network.timeline, waits, network.waits, threads)
+  proof kept_by_same_waits(network.timeline, waits, network.waits, threads)
   Plan.checked(network, threads) else panic("the new waits don't protect the equipment")
 }
 
@@ -54,6 +64,7 @@ fn propose(timeline: Timeline) -> (Waits, List<List<Thread>>) {
     result.0.size == timeline.activities.size
       and are_proper(timeline, result.0)
       and serve_all(timeline, result.0, result.1)
+      and keep_cutoffs(timeline.activities, result.0, result.1)
   }
 
   var waits = Waits(), threads = List<List<Thread>>()
@@ -70,15 +81,18 @@ fn propose(timeline: Timeline) -> (Waits, List<List<Thread>>) {
       and are_proper(timeline, waits)
       and serve_all(timeline, waits, threads)
     invariant followers.size() == timeline.activities.size and followers.are_true_to(waits, at)
+    invariant keep_cutoffs(timeline.activities, waits, threads)
 
     needs = find_needs(timeline, waits, threads)
     track_distant_users(edit followers, waits, needs)
     spec past = waits
     waits.push(activity.after)
+    spec own = waits
     cutoff = find_cutoff(waits, followers, timeline.activities, needs)
     add_waits(edit waits, followers, timeline.activities, needs, cutoff)
     drop_needless_waits(edit waits, followers, activity.after.size, needs)
     prove are_proper(timeline, waits) and are_among(past, waits)
+    proof newest_keeps_cutoff(timeline, past, own, waits, needs, threads, cutoff)
 
     costless = costless_offers(waits, followers, needs)
     proof newest_has_no_units(timeline, past, waits, threads)
@@ -95,11 +109,14 @@ fn propose(timeline: Timeline) -> (Waits, List<List<Thread>>) {
         }
       }
 
+      invariant every kind, of_kind in threads { have_same_history(of_kind, before[kind], at) }
+
       prove threads[need.kind] == before[need.kind]
       hand_over(edit threads[need.kind], need, waits)
       prove serve(timeline, waits, need.kind, threads[need.kind])
     }
 
+    proof kept_by_same_history(timeline, waits, before, threads)
     forget_replaced_users(edit followers, waits, costless, threads)
   }
 
@@ -115,6 +132,7 @@ fn find_needs(timeline: Timeline, waits: Waits, threads: [List<Thread>]) -> List
     are_needs_of(timeline.activities[waits.size], result)
       and can_be_met(result, waits.size)
       and describe_all(result, threads)
+      and are_all_complete(timeline.activities, waits.size, result, threads)
       and every need in result {
         are_from_earlier_users(timeline.activities, waits.size, need.offers)
       }
@@ -148,6 +166,7 @@ fn free_threads(timeline: Timeline, at: Size, threads: [Thread]) -> List<Offer> 
 
   claim never panics
   claim describe(result, threads)
+  claim are_complete(timeline.activities, at, result, threads)
   claim every offer in result {
     if offer.last_user is some(user) {
       user < at and timeline.activities[user].planned.end <= timeline.activities[at].planned.start
@@ -278,18 +297,11 @@ fn find_cutoff(
   proved require can_be_met(needs, waits.size - 1) and are_free(activities, waits.size - 1, needs)
   proved require followers.are_true_to(waits, waits.size - 1)
   claim never panics
-  claim are_released(activities, waits, needs, result)
-  claim if activities[waits.size - 1].is_fixed {
-    every minute: Minutes {
-      if are_released(activities, waits, needs, minute) { result <= minute }
-    }
-  }
+  claim is_cutoff(activities, waits, needs, result)
 
   newest = activities[waits.size - 1]
-  if not newest.is_fixed {
-    prove are_released(activities, waits, needs, newest.planned.start)
-    return newest.planned.start
-  }
+  prove are_released(activities, waits, needs, newest.planned.start)
+  if not newest.is_fixed { return newest.planned.start }
 
   var cutoff: Minutes = 0
   for position, costless in costless_offers(waits, followers, needs) {
@@ -528,6 +540,8 @@ fn hand_over(edit threads: List<Thread>, need: Need, waits: Waits) {
     units_given(threads, other) == units_given(old threads, other)
   }
 
+  claim have_same_history(threads, old threads, newest)
+
   at = waits.size - 1
   offers = need.offers.sorted_by(offer => offer.last_user.map(user => Int(user)) else -1)
   prove describe(offers, threads)
@@ -537,7 +551,9 @@ fn hand_over(edit threads: List<Thread>, need: Need, waits: Waits) {
     invariant threads.size == (old threads).size
       and every each in offers[..left] { threads[each.thread] == (old threads)[each.thread] }
     invariant units_given(threads, at) == need.units - missing
+    invariant have_same_history(threads, old threads, at)
 
+    spec whole = threads
     if offer.units > missing {
       threads.insert(offer.thread + 1, Thread {
         ..threads[offer.thread],
@@ -547,7 +563,10 @@ fn hand_over(edit threads: List<Thread>, need: Need, waits: Waits) {
       threads[offer.thread].units = missing
     }
 
+    prove have_same_history(threads, whole, at)
+    spec before = threads
     threads[offer.thread].activities.push(at)
+    proof new_user_keeps_history(before, threads, offer.thread, at)
     missing -= threads[offer.thread].units
     if missing == 0 { return }
   }

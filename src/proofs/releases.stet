@@ -27,6 +27,18 @@ spec fn are_released(activities: [Activity], waits: Waits, needs: [Need], minute
   }
 }
 
+// Enough is released by the newest activity's start. For a contact, this is the first such minute.
+spec fn is_cutoff(activities: [Activity], waits: Waits, needs: [Need], cutoff: Int) -> Bool {
+  0 < waits.size <= activities.size
+    and are_released(activities, waits, needs, activities[waits.size - 1].planned.start)
+    and are_released(activities, waits, needs, cutoff)
+    and if activities[waits.size - 1].is_fixed {
+      every minute: Minutes {
+        if are_released(activities, waits, needs, minute) { cutoff <= minute }
+      }
+    }
+}
+
 spec fn units_by(releases: [Release], minute: Int) -> Int {
   releases.sum(release => if release.minute <= minute { release.units } else { 0 })
 }
@@ -139,4 +151,60 @@ proof fn released_offers_will_do(
   }
 
   filter_sum(need.offers, offer => is_costless(waits, offer), offer => offer.units)
+}
+
+// The offers leave out no unit that could count as released for the activity at `at`.
+spec fn are_complete(activities: [Activity], at: Size, offers: [Offer], threads: [Thread]) -> Bool {
+  every waits: Waits {
+    every minute: Int {
+      if waits.size == at + 1 {
+        released(activities, waits, offers, minute)
+          == units_released(activities, waits, threads, at, minute)
+      }
+    }
+  }
+}
+
+spec fn are_all_complete(
+  activities: [Activity],
+  at: Size,
+  needs: [Need],
+  threads: [List<Thread>],
+) -> Bool {
+  every need in needs {
+    need.kind < threads.size and are_complete(activities, at, need.offers, threads[need.kind])
+  }
+}
+
+// `own` has just the newest activity's `after`, and `waits` also has those that it was given.
+proof fn newest_keeps_cutoff(
+  timeline: Timeline,
+  past: Waits,
+  own: Waits,
+  waits: Waits,
+  needs: [Need],
+  threads: [List<Thread>],
+  cutoff: Minutes,
+) {
+  spec activities = timeline.activities
+  spec at = past.size
+
+  require keep_cutoffs(activities, past, threads), at < activities.size
+  require own == past + [activities[at].after], have_same_past(waits, own)
+  require are_needs_of(activities[at], needs), are_all_complete(activities, at, needs, threads)
+  require is_cutoff(activities, own, needs, cutoff)
+  require every other in waits[at] {
+    activities[at].after.has(other) or is_within(activities, other, cutoff)
+  }
+
+  claim keep_cutoffs(activities, waits, threads)
+
+  kept_by_same_waits(timeline, past, waits, threads)
+  same_cutoff(timeline, own, waits, threads, at)
+  prove every minute: Int {
+    has_enough_by(activities, own, threads, at, minute)
+      == are_released(activities, own, needs, minute)
+  }
+
+  prove keeps_cutoff(activities, waits, threads, at)
 }

@@ -83,11 +83,6 @@ spec fn are_costless_parts(waits: Waits, needs: [Need], parts: [Need]) -> Bool {
   }
 }
 
-// The cutoff allows a wait for this user.
-spec fn is_within(activities: [Activity], user: Size, cutoff: Int) -> Bool {
-  user < activities.size and (activities[user].is_fixed or activities[user].planned.end <= cutoff)
-}
-
 // The need is met already, or all of its offers that the cutoff allows are costless.
 spec fn no_wait_helps(activities: [Activity], need: Need, costless: Need, cutoff: Int) -> Bool {
   costless.units <= offered(costless.offers) or every offer in need.offers {
