@@ -70,7 +70,6 @@ fn propose(timeline: Timeline) -> (Waits, List<List<Thread>>) {
   var waits = Waits(), threads = List<List<Thread>>()
   for kind, equipment in timeline.equipment {
     invariant threads.size == kind
-    invariant every done, of_kind in threads { serve(timeline, waits, done, of_kind) }
 
     threads.push([Thread { units: equipment.units, activities: [] }])
   }
@@ -80,7 +79,11 @@ fn propose(timeline: Timeline) -> (Waits, List<List<Thread>>) {
     invariant waits.size == at
       and are_proper(timeline, waits)
       and serve_all(timeline, waits, threads)
+
+    // The marks stay true as waits are added.
     invariant followers.size() == timeline.activities.size and followers.are_true_to(waits, at)
+
+    // Each contact so far keeps its cutoff, however its units are handed on later.
     invariant keep_cutoffs(timeline.activities, waits, threads)
 
     needs = find_needs(timeline, waits, threads)
@@ -109,11 +112,7 @@ fn propose(timeline: Timeline) -> (Waits, List<List<Thread>>) {
         }
       }
 
-      invariant every kind, of_kind in threads { have_same_history(of_kind, before[kind], at) }
-
-      prove threads[need.kind] == before[need.kind]
       hand_over(edit threads[need.kind], need, waits)
-      prove serve(timeline, waits, need.kind, threads[need.kind])
     }
 
     proof kept_by_same_history(timeline, waits, before, threads)
@@ -331,7 +330,6 @@ fn find_releases(activities: [Activity], need: Need, costless: Need) -> List<Rel
   claim are_releases_of(activities, need, costless, result)
 
   followed = Set.of(costless.last_users())
-  prove every user: Size { followed.has(user) == is_offering(costless, user) }
   need.offers.map(offer => Release {
     units: offer.units,
     minute: match offer.last_user {
@@ -349,7 +347,6 @@ fn first_minute_with(releases: [Release], units: Units) -> Minutes {
   claim every minute: Minutes { (result <= minute) == (units <= units_by(releases, minute)) }
 
   in_order = releases.sorted_by(release => release.minute)
-  prove every minute: Minutes { units_by(in_order, minute) == units_by(releases, minute) }
   var missing: Int = units
   for done, release in in_order {
     invariant 0 < missing and missing == units - in_order[..done].sum(each => each.units)
@@ -553,7 +550,6 @@ fn hand_over(edit threads: List<Thread>, need: Need, waits: Waits) {
     invariant units_given(threads, at) == need.units - missing
     invariant have_same_history(threads, old threads, at)
 
-    spec whole = threads
     if offer.units > missing {
       threads.insert(offer.thread + 1, Thread {
         ..threads[offer.thread],
@@ -563,7 +559,6 @@ fn hand_over(edit threads: List<Thread>, need: Need, waits: Waits) {
       threads[offer.thread].units = missing
     }
 
-    prove have_same_history(threads, whole, at)
     spec before = threads
     threads[offer.thread].activities.push(at)
     proof new_user_keeps_history(before, threads, offer.thread, at)

@@ -29,10 +29,6 @@ pub proof fn new_user_keeps_history(
   }
 
   claim have_same_history(threads, before, user)
-
-  prove every at in 0..user + 1 {
-    last_before(threads[position].activities, at) == last_before(before[position].activities, at)
-  }
 }
 
 // The activities before `end` have the same waits in both, in any order.
@@ -107,11 +103,4 @@ pub proof fn kept_by_same_history(
   }
 
   claim keep_cutoffs(timeline.activities, waits, threads)
-
-  prove every at in 0..waits.size {
-    every minute: Int {
-      has_enough_by(timeline.activities, waits, threads, at, minute)
-        == has_enough_by(timeline.activities, waits, before, at, minute)
-    }
-  }
 }

@@ -91,15 +91,6 @@ proof fn releases_are_true(
       is_offering(costless, user) == awaits(waits, waits.size - 1, user)
     }
   }
-
-  prove every minute: Minutes {
-    units_by(releases, minute) == released(activities, waits, need.offers, minute)
-  } by {
-    prove every position, offer in need.offers {
-      (releases[position].minute <= minute)
-        == is_released(activities, waits, waits.size - 1, offer.last_user, minute)
-    }
-  }
 }
 
 // When the releases are in order, those that have happened by any minute come first.
@@ -114,11 +105,6 @@ proof fn units_by_in_order(releases: [Release], at: Size, minute: Int) {
   } else {
     units_by(releases, minute) <= releases[..at].sum(release => release.units)
   }
-
-  prove units_by(releases, minute)
-    == units_by(releases[..at], minute) + units_by(releases[at..], minute)
-  prove units_by(releases, minute)
-    == units_by(releases[..at + 1], minute) + units_by(releases[at + 1..], minute)
 }
 
 // Once no wait helps, each offer that was released by the cutoff is costless, or the need is met.
@@ -149,8 +135,6 @@ proof fn released_offers_will_do(
     awaits_by_first_step(own, at, user)
     still_awaits(own, waits, at, user)
   }
-
-  filter_sum(need.offers, offer => is_costless(waits, offer), offer => offer.units)
 }
 
 // The offers leave out no unit that could count as released for the activity at `at`.
@@ -205,6 +189,4 @@ proof fn newest_keeps_cutoff(
     has_enough_by(activities, own, threads, at, minute)
       == are_released(activities, own, needs, minute)
   }
-
-  prove keeps_cutoff(activities, waits, threads, at)
 }
