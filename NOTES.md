@@ -1,21 +1,25 @@
 # Notes
 
 ## Open questions
-- **Is it right to quote an activity that's named `(spare)`?** Names without a comma, a `>` or a double
-  quote were to stay as they are, but as a unit's only user this one would read as an unused unit,
-  against rule 8. So it's quoted there, and nowhere else.
+None.
 
 ## Rules that must always hold
 1. However we shift things, as long as we obey the waits, no equipment is asked for more units than
    it has.
 2. The timeline that we came with is still allowed.
 3. Nothing ends up waiting for itself, directly or through others.
-4. A fixed contact never moves. A delay that would move one is reported as not fitting.
+4. A fixed contact never moves. A delay that would move one is reported as not fitting, and a
+   forecast calls the contact missed.
 5. The earliest and latest starts are true: each can be reached, and nothing outside them works.
 6. A delay moves only what it has to, and never more than it did with the old module.
 7. Apart from its `after`, a contact is never given a wait for a movable activity that ends later
    than its cutoff, which README.md defines.
 8. Every list of names in the report can be read back in just one way.
+9. From `now` on, a forecast asks no equipment for more units than it has, even when contacts are
+   missed.
+10. Nothing is forecast later than the forecast's rules force, so a contact is only called missed if
+    obeying the waits can't keep it.
+11. With nothing reported at minute 0, the forecast is the plan, with the report's own "Can slip".
 
 ## Other rules
 - Activities are listed by planned start, and in the file's order where they start together.
@@ -38,3 +42,11 @@
 - The old module has no limit on its time or memory.
 - The old module counts as failing, with exit code 3 and no report, if one of the new waits doesn't
   follow from its own. Rule 6 couldn't be promised against such waits.
+- A progress file is as strict as a timeline: `now` and `activities` are required, and a `null` or an
+  unknown field is refused. A field that's overridden still has to be well formed.
+- With `--progress`, both files are read before either is judged, so exit code 2 comes before 1.
+- If a started activity has several waits that aren't done, the refusal names the one that ends last.
+- In a forecast, what a kept contact waits for has until that contact's start, however late things run
+  after the contact.
+- An activity that's done is still trouble if it ended past the horizon.
+- A missed contact is passed over even by an activity whose `after` names it.
