@@ -1,6 +1,7 @@
 // The controllers' timeline: the activities, when they're planned, and the equipment they share.
 
 pub type Minutes = Int where it >= 0
+pub type Length = Int where it >= 1
 pub type Units = Int where it >= 1
 
 // The minutes from `start` up to `end`, but not `end` itself.

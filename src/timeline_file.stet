@@ -1,12 +1,10 @@
 // Reads a timeline from JSON, and says what's wrong with one that doesn't make sense.
 import json { Json }
-import ./timeline { Activity, Equipment, Minutes, Span, Timeline, Units }
+import ./timeline { Activity, Equipment, Length, Minutes, Span, Timeline, Units }
 
-type Name = Text
+pub type Name = Text
   where not it.is_blank(), "can't be blank",
     it.chars.all(char => not char.is_unsafe_to_print()), "can't have control characters"
-
-type Length = Int where it >= 1
 
 data File is Json { horizon: Minutes, equipment: Map<Name, Units>, activities: List<Entry> }
 

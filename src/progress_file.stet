@@ -1,0 +1,76 @@
+// Reads a timeline's progress from JSON, and says what's wrong with one that doesn't make sense.
+import json { Json }
+import ./progress { Progress, Status, unreported }
+import ./timeline { Activity, Length, Minutes, Span, Timeline }
+import ./timeline_file { Invalid, Name }
+
+data File is Json { now: Minutes, activities: List<Entry> }
+
+data Entry {
+  name: Name,
+  started: Minutes?,
+  ended: Minutes?,
+  duration: Length?,
+  not_before: Minutes?,
+}
+
+Entry is Json { null_is_none = false }  // A timeline can't have a null either.
+
+pub fn parse(source: [u8], timeline: Timeline) -> Progress {
+  file = json.decode_strict<File>(source) catch e { fail Invalid { message: "{e}" } }
+
+  var activity_at = Map<Text, Size>()
+  for at, activity in timeline.activities { activity_at[activity.name] = at }
+
+  var statuses = timeline.activities.map(activity => unreported(activity))
+  var listed = Set<Size>()
+  for entry in file.activities {
+    at = activity_at.get(entry.name) else fail invalid(entry, "isn't an activity")
+    if listed.has(at) { fail invalid(entry, "is listed twice") }
+    listed.add(at)
+
+    activity = timeline.activities[at]
+    if activity.is_fixed { entry.check_as_planned(activity.planned) }
+    statuses[at] = entry.status(activity, file.now)
+  }
+
+  Progress { now: file.now, statuses }
+}
+
+fn invalid(entry: Entry, problem: Str) -> Invalid {
+  Invalid { message: "\"{entry.name}\" {problem}" }
+}
+
+fn Entry.check_as_planned(self, planned: Span) {
+  if @duration is not none or @not_before is not none {
+    fail invalid(self, "is a contact, so it can't have a duration or a not_before")
+  }
+
+  if @started is some(start) and start != planned.start {
+    fail invalid(self, "is a contact, so it can only start at minute {planned.start}")
+  }
+
+  if @ended is some(end) and end != planned.end {
+    fail invalid(self, "is a contact, so it can only end at minute {planned.end}")
+  }
+}
+
+fn Entry.status(self, activity: Activity, now: Minutes) -> Status {
+  duration = @duration else activity.planned.duration()
+  start = @started else {
+    if @ended is not none { fail invalid(self, "has ended, but hasn't started") }
+    return :pending(@not_before else 0, duration)
+  }
+
+  if start > now {
+    fail invalid(self, "started later than now, which is minute {now}")
+  }
+
+  end = @ended else return :started(start, duration)
+  if end > now {
+    fail invalid(self, "ended later than now, which is minute {now}")
+  }
+
+  if end <= start { fail invalid(self, "has to end later than it started") }
+  :ended(Span { start, end })
+}
