@@ -1,0 +1,96 @@
+import ./samples { contact, task, timeline_of }
+import ./progress { unreported }
+
+// The waits are just each activity's `after`. Any activity past the given statuses is unreported.
+fn forecast_of(activities: [Activity], now: Minutes, reported: [Status]) -> List<Outlook> {
+  network = Network.checked(timeline_of(100, [], activities), List.filled(activities.size, []))
+    else panic("refused")
+  statuses = reported + activities[reported.size..].map(activity => unreported(activity))
+  make_forecast(network, Progress { now, statuses })
+}
+
+fn outlook(state: State, start: Int, end: Int, held_by: Size? = none) -> Outlook {
+  Outlook { state, span: Span { start, end }, held_by }
+}
+
+fn missed(start: Int, end: Int, missed_by: Minutes, held_by: Size? = none) -> Outlook {
+  Outlook { ..outlook(:missed, start, end, held_by), missed_by }
+}
+
+fn ended(start: Int, end: Int) -> Status { :ended(Span { start, end }) }
+
+fn task_at(now: Minutes, status: Status) -> Outlook {
+  forecast_of([task(10, 20)], now, [status])[0]
+}
+
+fn contact_at(now: Minutes, status: Status) -> Outlook {
+  forecast_of([contact(10, 20)], now, [status])[0]
+}
+
+test "a task starts no sooner than planned, and runs until it's reported to have ended" {
+  expect task_at(5, :pending(7, 3)) == outlook(:waiting, 10, 13)
+  expect task_at(12, :pending(7, 10)) == outlook(:waiting, 12, 22)
+  expect task_at(12, :pending(200, 10)) == outlook(:waiting, 200, 210)
+  expect task_at(each(2, 11), :started(2, 10)) == outlook(:running, 2, 12)
+  expect task_at(12, :started(2, 10)) == outlook(:running, 2, 13)
+  expect task_at(12, ended(2, 3)) == outlook(:done, 2, 3)
+}
+
+test "a contact keeps its times, whether it's kept or missed" {
+  expect contact_at(10, :pending(0, 10)) == outlook(:waiting, 10, 20)
+  expect contact_at(11, :pending(0, 10)) == missed(10, 20, 1)
+  expect contact_at(19, :started(10, 10)) == outlook(:running, 10, 20)
+  expect contact_at(each(20, 50), :started(10, 10)) == outlook(:done, 10, 20)
+}
+
+// The last task waits for the second, and through two contacts for the first.
+fn past_two_contacts() -> List<Activity> {
+  [
+    task(0, 10),
+    task(0, 10),
+    contact(20, 25, after: [0]),
+    contact(25, 30, after: [2]),
+    task(30, 40, after: [1, 3]),
+  ]
+}
+
+test "a wait for a missed contact stands for its own waits" {
+  expect forecast_of(past_two_contacts(), 0, [:started(0, 50)])[2..]
+    == [missed(20, 25, 30, 0), missed(25, 30, 25, 0), outlook(:waiting, 50, 60, 0)]
+  expect forecast_of(past_two_contacts(), 0, [:started(0, 25)])[2..]
+    == [missed(20, 25, 5, 0), outlook(:waiting, 25, 30), outlook(:waiting, 30, 40)]
+}
+
+test "between waits that end together, it's held by the one listed first" {
+  expect forecast_of(past_two_contacts(), 0, [:started(0, 50), :started(0, 50)])[4].held_by == 0
+  expect forecast_of(past_two_contacts(), 0, [:started(0, 50), :started(0, 51)])[4].held_by == 1
+}
+
+test "an activity can't have started until its waits are done" {
+  rest: List<Status> = [
+    ended(0, 10),
+    :pending(0, 5),
+    :pending(0, 5),
+    each(:started(30, 10), ended(30, 31)),
+  ]
+  expect forecast_of(
+    past_two_contacts(),
+    35,
+    [each(:pending(0, 10), :started(0, 10))] + rest,
+  ) fails :out_of_turn(4, 0)
+  expect forecast_of(past_two_contacts(), 35, [ended(0, 35)] + rest)[4].span.start == 30
+}
+
+test "a forecast may reach the largest minute, but not pass it" {
+  largest = Int.max_value()
+  expect task_at(0, :pending(largest - 1, 1)).span.end == largest
+  expect task_at(largest - 1, :started(0, 1)).span.end == largest
+  expect task_at(largest, ended(0, largest)).state == :done
+  expect contact_at(largest, :started(10, 10)).state == :done
+  expect contact_at(largest, :pending(0, 10)) == missed(10, 20, largest - 10)
+
+  expect task_at(0, :pending(largest, 1)) fails :too_large(0)
+  expect task_at(1, :started(1, largest)) fails :too_large(0)
+  expect task_at(largest, :started(0, 1)) fails :too_large(0)
+  expect forecast_of(past_two_contacts(), 0, [:started(0, largest)]) fails :too_large(4)
+}
