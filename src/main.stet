@@ -1,27 +1,39 @@
 // slip FILE [--delay NAME=MINUTES]... [--no-compare]
+// slip FILE --progress FILE
 //
 // Reads a timeline, chooses its waits, and prints how far each activity can slip, and how
-// delays spread compared with the old Python module.
+// delays spread compared with the old Python module. Given the progress so far, it forecasts the
+// rest of the day instead.
 import cli
 import io
 import system
 import ./comparison
 import ./delays { Delay }
+import ./forecast
 import ./network { Network }
 import ./old_module
+import ./plan { Plan }
+import ./progress_file
 import ./report
 import ./threading
 import ./timeline { Timeline }
 import ./timeline_file
+import ./trouble
 
 // Chooses which activities have to wait for which, so that a timeline can slip.
 data Options {
-  file: cli.FileOrDash,  // the timeline, as JSON, or - for standard input
-  delays: List<Text>,    // try starting this activity late, in place of the usual samples
-  no_compare: Bool,      // leave out the old module, which is slow on a long timeline
+  file: cli.FileOrDash,       // the timeline, as JSON, or - for standard input
+  delays: List<Text>,         // try starting this activity late, in place of the usual samples
+  no_compare: Bool,           // leave out the old module, which is slow on a long timeline
+  progress: cli.FileOrDash?,  // forecast from this progress, as JSON, in place of the report
 }
+  where progress is none or delays.is_empty(), "--delay can't be used with --progress",
+    not (progress is some(other) and other.path() is none and file.path() is none),
+    "only one file can be -"
 
-Options is cli.Cli { file as "FILE", delays as "--delay NAME=MINUTES" }
+Options is cli.Cli {
+  file as "FILE", delays as "--delay NAME=MINUTES", progress as "--progress FILE"
+}
 
 data Failure { exit_code: u8, message: Text }
 
@@ -48,31 +60,69 @@ fn old_module_failure(reason: Str) -> Failure {
   Failure { exit_code: 3, message: "the old module failed, which --no-compare avoids: {reason}" }
 }
 
-fn run(options: Options) {
-  source = io.reader_or_stdin(options.file.path()).read_all() catch e {
+fn read_file(file: cli.FileOrDash) -> List<u8> {
+  io.reader_or_stdin(file.path()).read_all() catch e {
     fail Failure { exit_code: 2, message: "{e}" }
   }
+}
 
-  timeline = timeline_file.parse(source) catch e {
-    fail Failure { exit_code: 1, message: e.message }
-  }
+fn parse_timeline(source: [u8]) -> Timeline {
+  timeline_file.parse(source) catch e { fail Failure { exit_code: 1, message: e.message } }
+}
 
-  samples = choose_delays(timeline, options.delays)
-  plan = threading.make_plan(timeline) catch overload {
+fn choose_waits(timeline: Timeline) -> Plan {
+  threading.make_plan(timeline) catch overload {
     fail Failure { exit_code: 1, message: report.overload_message(timeline, overload) }
   }
+}
 
-  frozen = if options.no_compare { none } else { some(ask_old_module(plan.network)) }
-  io.write_stdout(report.full(plan, frozen, samples)) catch e {
+fn print(tables: Str) {
+  io.write_stdout(tables) catch e {
     fail Failure { exit_code: 3, message: "the output is incomplete: {e}" }
   }
+}
+
+fn print_report(source: [u8], options: Options) {
+  timeline = parse_timeline(source)
+  samples = choose_delays(timeline, options.delays)
+  plan = choose_waits(timeline)
+  frozen = if options.no_compare { none } else { some(ask_old_module(plan.network)) }
+  print(report.full(plan, frozen, samples))
+}
+
+// Returns the exit code, which is 4 if there's trouble.
+fn print_forecast(source: [u8], progress_source: [u8]) -> u8 {
+  claim never uses old_module.OldModule
+
+  timeline = parse_timeline(source)
+  progress = progress_file.parse(progress_source, timeline) catch e {
+    fail Failure { exit_code: 1, message: "--progress: {e.message}" }
+  }
+
+  plan = choose_waits(timeline)
+  outlooks = forecast.make_forecast(plan.network, progress) catch refusal {
+    fail Failure {
+      exit_code: 1,
+      message: "--progress: {report.refusal_message(timeline, refusal)}",
+    }
+  }
+
+  troubles = trouble.find(outlooks, timeline.horizon)
+  print(report.forecast_tables(plan.network, outlooks, troubles))
+  if troubles.is_empty() { 0 } else { 4 }
+}
+
+fn run(options: Options) -> u8 {
+  source = read_file(options.file)
+  if options.progress is some(file) { return print_forecast(source, read_file(file)) }
+
+  print_report(source, options)
+  0
 }
 
 fn main() -> u8 {
   options = cli.read<Options>("slip") catch e { return cli.report(e) }
   run(options) catch failure {
-    return io.report(failure.exit_code, "slip: {system.unquoted_line(failure.message)}")
+    io.report(failure.exit_code, "slip: {system.unquoted_line(failure.message)}")
   }
-
-  0
 }

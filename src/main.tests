@@ -119,3 +119,35 @@ test "no report is printed if the old module lets an earlier user be overtaken" 
       == blames_old_module("it lets an activity go ahead of an earlier user of its equipment")
   })
 }
+
+const no_progress = `{"now": 0, "activities": []}`
+
+test "a forecast doesn't call the old module" with scenarios {
+  with_tool(() => {
+    expect run_command("orbit.json --progress -", input: no_progress).exit_code == 0
+    expect OldModule.freeze never called
+  })
+}
+
+test "a forecast needs two files that can be read" with scenarios {
+  with_tool(() => {
+    expect run_command("- --progress -", input: no_progress)
+      == CommandResult { exit_code: 2, stderr: "slip: only one file can be - (see --help)\n" }
+    expect run_command(each("x --progress -", "- --progress x"), input: "not JSON")
+      == CommandResult { exit_code: 2, stderr: "slip: \"x\": no such file or folder\n" }
+  })
+}
+
+test "progress that's malformed, or outgrows the numbers, is refused" with scenarios {
+  with_tool(() => {
+    expect run_command("orbit.json --progress -", input: no_progress.replace("0", "-1"))
+      == CommandResult { exit_code: 1, stderr: "slip: --progress: \"now\": must be at least 0\n" }
+
+    largest = "{Int.max_value()}"
+    expect run_command("orbit.json --progress -", input: no_progress.replace("0", largest))
+      == CommandResult {
+        exit_code: 1,
+        stderr: "slip: --progress: \"warm-camera\" would end after minute {largest}\n",
+      }
+  })
+}

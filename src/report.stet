@@ -2,10 +2,13 @@
 import unicode
 import ./comparison { is_as_loose }
 import ./delays { Delay }
+import ./forecast { Outlook, Refusal }
+import ./latest_ends
 import ./network { Network }
 import ./plan { Plan }
 import ./threading { Overload }
 import ./timeline { Timeline }
+import ./trouble { Trouble }
 import ./windows
 
 // If the old module's waits are given, the last two tables have them beside the new ones.
@@ -129,6 +132,63 @@ pub fn overload_message(timeline: Timeline, overload: Overload) -> Text {
 
   limit = equipment.units.with_noun("unit", "units")
   "\"{equipment.name}\" has {limit}, but at minute {minute} {users.join(", ")}"
+}
+
+pub fn forecast_tables(network: Network, forecast: [Outlook], troubles: [Trouble]) -> Text {
+  outlooks_table(network, forecast) + "\n" + troubles_table(network.timeline, troubles)
+}
+
+fn outlooks_table(network: Network, forecast: [Outlook]) -> Text {
+  activities = network.timeline.activities
+  latest = latest_ends.work_back(network, forecast)
+  var rows: List<List<Text>> = [
+    ["Activity", "State", "Planned", "Start", "End", "Can slip", "Held by"],
+  ]
+  for at, outlook in forecast {
+    can_slip: Text = if activities[at].is_fixed {
+      "fixed"
+    } else if outlook.state is :done {
+      ""
+    } else {
+      "{latest[at] - outlook.span.end}"
+    }
+
+    rows.push([
+      activities[at].name,
+      outlook.state.name,
+      "{activities[at].planned.start}",
+      "{outlook.span.start}",
+      "{outlook.span.end}",
+      can_slip,
+      if outlook.held_by is some(wait) { activities[wait].name } else { "" },
+    ])
+  }
+
+  unicode.format_table(rows, [:left, :left, :right, :right, :right, :right])
+}
+
+fn troubles_table(timeline: Timeline, troubles: [Trouble]) -> Text {
+  var rows: List<List<Text>> = [["Activity", "Trouble", "By", "Traced to"]]
+  for trouble in troubles {
+    rows.push([
+      timeline.activities[trouble.activity].name,
+      trouble.kind.label,
+      "{trouble.minutes}",
+      timeline.activities[trouble.traced_to].name,
+    ])
+  }
+
+  unicode.format_table(rows, [:left, :left, :right])
+}
+
+pub fn refusal_message(timeline: Timeline, refusal: Refusal) -> Text {
+  match refusal {
+    :out_of_turn(at, wait) => {
+      (name, other) = (timeline.activities[at].name, timeline.activities[wait].name)
+      "\"{name}\" has started, but waits for \"{other}\", which isn't done"
+    }
+    :too_large(at) => "\"{timeline.activities[at].name}\" would end after minute {Int.max_value()}"
+  }
 }
 
 const list_marks = ascii_set(`,>"`)
