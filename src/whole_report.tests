@@ -5,9 +5,9 @@ import random
 import server/scenarios { CommandResult, run_command }
 import ./main
 
-data File is Json { horizon: Int, equipment: Map<Text, Int>, activities: List<Entry> }
+pub data File is Json { horizon: Int, equipment: Map<Text, Int>, activities: List<Entry> }
 
-data Entry is Json {
+pub data Entry is Json {
   name: Text,
   start: Int,
   duration: Int,
@@ -16,16 +16,16 @@ data Entry is Json {
   after: List<Text>,
 }
 
-fn Entry.end(self) -> Int { @start + @duration }
+pub fn Entry.end(self) -> Int { @start + @duration }
 
 fn Entry.is_running(self, minute: Int) -> Bool { @start <= minute < @end() }
 
 // For each activity's name, the names that it waits for.
-type NamedWaits = Map<Text, Set<Text>>
+pub type NamedWaits = Map<Text, Set<Text>>
 
 // A workable timeline, in no order, with up to five kinds of equipment. Times are multiples of one
 // step, so that activities often meet and tie however long they are.
-fn draw_file(edit rng: random.Rng) -> File {
+pub fn draw_file(edit rng: random.Rng) -> File {
   step = [1, 7, 1_000_000_007][rng.below(3)]
   kinds = rng.below(6)
   var activities = List<Entry>()
@@ -57,7 +57,7 @@ fn draw_file(edit rng: random.Rng) -> File {
   File { horizon: last_end + rng.below(10) * step, equipment, activities }
 }
 
-fn use_at(activities: [Entry], kit: Str, minute: Int) -> Int {
+pub fn use_at(activities: [Entry], kit: Str, minute: Int) -> Int {
   activities.filter(entry => entry.is_running(minute)).sum(entry => entry.uses.get(kit) else 0)
 }
 
@@ -65,7 +65,7 @@ fn peak_use(activities: [Entry], kit: Str) -> Int {
   activities.map(entry => use_at(activities, kit, entry.start)).max() else 0
 }
 
-fn File.in_order(self) -> List<Entry> { @activities.sorted_by(entry => entry.start) }
+pub fn File.in_order(self) -> List<Entry> { @activities.sorted_by(entry => entry.start) }
 
 fn old_waits(file: File) -> NamedWaits {
   Map.of(file.activities, entry => {
@@ -124,22 +124,22 @@ fn follows(waits: NamedWaits, name: Str, earlier: Str) -> Bool {
   waits[name].any(other => other == earlier or follows(waits, other, earlier))
 }
 
-type Row = List<Text>
+pub type Row = List<Text>
 
 fn split_list(cell: Str, separator: Str) -> List<Text> {
   cell.split_text(separator).map(item => "{item.trim()}").filter(item => not item.is_empty())
 }
 
 // The report's tables, without their headings.
-fn read_tables(report: Str) -> List<List<Row>> {
+pub fn read_tables(report: Str) -> List<List<Row>> {
   split_list(report, "\n\n").map(table => table.lines()[1..].map(line => split_list(line, "  ")))
 }
 
-fn read_waits(windows: [Row]) -> NamedWaits {
+pub fn read_waits(windows: [Row]) -> NamedWaits {
   Map.of(windows, row => (row[0], Set.of(split_list(row.get(5) else "", ","))))
 }
 
-fn number(cell: Str) -> Int { cell.to_int() else panic("not a number") }
+pub fn number(cell: Str) -> Int { cell.to_int() else panic("not a number") }
 
 fn check_windows(file: File, waits: NamedWaits, rows: [Row]) {
   expect rows.size == file.activities.size

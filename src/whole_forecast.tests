@@ -1,0 +1,227 @@
+// Runs the command on drawn days, reads its forecast back, and compares that with a slow model. The
+// model is written from the rules in README.md, and shares no code with the program.
+import json { Json }
+import random
+import server/scenarios { CommandResult, run_command }
+import ./main
+import ./whole_report {
+  Entry, File, NamedWaits, Row, draw_file, number, read_tables, read_waits, use_at,
+}
+
+data Day is Json { now: Int, activities: List<News> }
+
+data News is Json {
+  name: Text,
+  started: Int? = none,
+  ended: Int? = none,
+  duration: Int? = none,
+  not_before: Int? = none,
+}
+
+data Line { entry: Entry, state: Text, start: Int, end: Int, held_by: Text?, late_by: Int = 0 }
+
+// The lines so far, in the usual order.
+data Model { horizon: Int, waits: NamedWaits, lines: Map<Text, Line> = Map() }
+
+fn Model.has_wait(self, name: Str, other: Str) -> Bool {
+  @waits[name].any(wait => {
+    if @lines[wait].state == "missed" { @has_wait(wait, other) } else { wait == other }
+  })
+}
+
+fn Model.waits_of(self, name: Str) -> List<Line> {
+  @lines.values().filter(line => @has_wait(name, line.entry.name))
+}
+
+fn Model.add(edit self, entry: Entry, news: News, now: Int) {
+  duration = news.duration else entry.duration
+  if news.started is some(start) {
+    end = if entry.fixed { entry.end() } else { news.ended else max(start + duration, now + 1) }
+    is_done = if entry.fixed { now >= end } else { news.ended is not none }
+    state = if is_done { "done" } else { "running" }
+    @lines[entry.name] = Line { entry, state, start, end, held_by: none }
+    return
+  }
+
+  floor = max(max(entry.start, now), news.not_before else 0)
+  waits = @waits_of(entry.name)
+  start = max(floor, waits.map(line => line.end).max() else 0)
+  held_by = waits.first_where(line => line.end == start and start > floor)?.entry.name
+  @lines[entry.name] = if entry.fixed and start > entry.start {
+    late_by = start - entry.start
+    Line { entry, state: "missed", start: entry.start, end: entry.end(), held_by, late_by }
+  } else {
+    Line { entry, state: "waiting", start, end: start + duration, held_by }
+  }
+}
+
+fn Model.latest_end(self, name: Str) -> Int {
+  followers =
+    @lines.values().filter(line => line.state != "missed" and @has_wait(line.entry.name, name))
+  latest_starts = followers.map(line => {
+    if line.entry.fixed {
+      line.start
+    } else {
+      @latest_end(line.entry.name) - (line.end - line.start)
+    }
+  })
+
+  min(@horizon, latest_starts.min() else @horizon)
+}
+
+fn Model.source(self, name: Str) -> Text {
+  if @lines[name].held_by is some(wait) { @source(wait) } else { name }
+}
+
+// The two tables, without their headings or blank cells.
+fn Model.tables(self) -> List<List<Row>> {
+  var forecast = List<Row>(), trouble = List<Row>()
+  for name, line in @lines {
+    var row: Row = [name, line.state, "{line.entry.start}", "{line.start}", "{line.end}"]
+    if line.entry.fixed {
+      row.push("fixed")
+    } else if line.state != "done" {
+      row.push("{@latest_end(name) - line.end}")
+    }
+
+    if line.held_by is some(wait) { row.push(wait) }
+    forecast.push(row)
+
+    if line.state == "missed" {
+      trouble.push([name, "missed", "{line.late_by}", @source(name)])
+    }
+
+    if line.end > @horizon {
+      trouble.push([name, "past the horizon", "{line.end - @horizon}", @source(name)])
+    }
+  }
+
+  [forecast, trouble]
+}
+
+// A minute up to `limit`. It's often one at which something is planned, so that there are ties.
+fn draw_minute(file: File, limit: Int, edit rng: random.Rng) -> Int {
+  planned =
+    file.activities.flat_map(entry => [entry.start, entry.end()]).filter(each => each <= limit)
+  if rng.below(4) > 0 and rng.choice(planned) is some(minute) {
+    minute
+  } else {
+    rng.below(limit + 1)
+  }
+}
+
+fn draw_news(file: File, entry: Entry, now: Int, has_started: Bool, edit rng: random.Rng) -> News {
+  var news = News { name: entry.name }
+  if entry.fixed {
+    if has_started and entry.start <= now { news.started = entry.start }
+    if has_started and entry.end() <= now and rng.below(2) == 0 { news.ended = entry.end() }
+    return news
+  }
+
+  if rng.below(3) == 0 {
+    news.duration = max(draw_minute(file, file.horizon / 2, edit rng), 1)
+  }
+
+  if rng.below(6) == 0 {
+    news.not_before = draw_minute(file, file.horizon + 5, edit rng)
+  }
+
+  if has_started {
+    start = draw_minute(file, now, edit rng)
+    news.started = start
+    if start < now and rng.below(4) > 0 {
+      news.ended = max(draw_minute(file, now, edit rng), start + 1)
+    }
+  }
+
+  news
+}
+
+// A day, its model, and each message that could refuse it. Now and then something starts too soon.
+fn draw_day(file: File, waits: NamedWaits, edit rng: random.Rng) -> (Day, Model, List<Text>) {
+  now = draw_minute(file, (file.horizon + 5) / (1 + rng.below(4)), edit rng)
+  var day = Day { now, activities: [] }, model = Model { horizon: file.horizon, waits }
+  var refusals = List<Text>()
+  for entry in file.in_order() {
+    undone = model.waits_of(entry.name).filter(line => line.state != "done")
+    has_started = if undone.is_empty() { rng.below(4) > 0 } else { rng.below(60) == 0 }
+    news = draw_news(file, entry, now, has_started, edit rng)
+    if news != (News { name: entry.name }) or rng.below(2) == 0 { day.activities.push(news) }
+    model.add(entry, news, now)
+
+    if news.started is none { continue }
+    for line in undone {
+      problem = "has started, but waits for \"{line.entry.name}\", which isn't done"
+      refusals.push("slip: --progress: \"{entry.name}\" {problem}\n")
+    }
+  }
+
+  rng.shuffle(edit day.activities)
+  (day, model, refusals)
+}
+
+// Contacts are common, so that missed ones often wait for one another.
+fn draw_mission(edit rng: random.Rng) -> File {
+  var file = draw_file(edit rng)
+  for edit entry in file.activities { entry.fixed = entry.fixed or rng.below(4) == 0 }
+  file
+}
+
+// Gives `scene` the first table of the timeline's own report.
+fn with_timeline(file: File, scene: fn([Row])) {
+  scenarios.run(main.main, autostart: false, files: [("timeline.json", json.encode(file))], () => {
+    scene(read_tables(run_command("timeline.json --no-compare").stdout)[0])
+  })
+}
+
+fn run_forecast(day: Day) -> CommandResult {
+  run_command("timeline.json --progress -", input: json.encode(day))
+}
+
+fn check_limits(file: File, now: Int, rows: [Row]) {
+  var in_use = List<Entry>()
+  for at, entry in file.in_order() {
+    (start, end) = (number(rows[at][3]), number(rows[at][4]))
+    if rows[at][1] != "missed" { in_use.push(Entry { ..entry, start, duration: end - start }) }
+  }
+
+  for kit, units in file.equipment {
+    expect in_use.all(entry => use_at(in_use, kit, max(entry.start, now)) <= units)
+  }
+}
+
+test "every cell of a forecast is what the model says" (seed: Int) with scenarios {
+  var rng = random.new(seed)
+  file = draw_mission(edit rng)
+  with_timeline(file, windows => {
+    for _ in 0..5 {
+      (day, model, refusals) = draw_day(file, read_waits(windows), edit rng)
+      run = run_forecast(day)
+      if not refusals.is_empty() {
+        expect (run.exit_code, run.stdout) == (1, "")
+        expect refusals.has(run.stderr)
+        continue
+      }
+
+      expected = model.tables()
+      expect read_tables(run.stdout) == expected
+      expect (run.exit_code, run.stderr) == (if expected[1].is_empty() { 0 } else { 4 }, "")
+      check_limits(file, day.now, read_tables(run.stdout)[0])
+    }
+  })
+}
+
+test "with nothing reported at minute 0, the forecast is the report's" (seed: Int) with scenarios {
+  var rng = random.new(seed)
+  file = draw_mission(edit rng)
+  with_timeline(file, windows => {
+    run = run_forecast(Day { now: 0, activities: [] })
+    [forecast, []] = read_tables(run.stdout) else panic("there's trouble")
+    expect (run.exit_code, forecast.size) == (0, windows.size)
+    for at, entry in file.in_order() {
+      start = "{entry.start}"
+      expected: Row = [entry.name, "waiting", start, start, "{entry.end()}", windows[at][4]]
+      expect forecast[at] == expected
+    }
+  })
+}
