@@ -8,18 +8,18 @@ import resource
 import subprocess
 
 
-def cpu_seconds(timeline):
+def cpu_seconds(timeline, options=("--no-compare",), exit_code=0):
     source = json.dumps(timeline)
     before = resource.getrusage(resource.RUSAGE_CHILDREN)
-    command = [os.environ["PROGRAM"], "-", "--no-compare"]
-    subprocess.run(command, input=source, stdout=subprocess.DEVNULL, text=True, check=True)
+    command = [os.environ["PROGRAM"], "-", *options]
+    assert subprocess.run(command, input=source, stdout=subprocess.DEVNULL, text=True).returncode == exit_code
     after = resource.getrusage(resource.RUSAGE_CHILDREN)
     return after.ru_utime + after.ru_stime - before.ru_utime - before.ru_stime
 
 
-def check_growth(label, make_timeline):
+def check_growth(label, make_timeline, measure=cpu_seconds):
     """Ten times the activities should take 10 times as long. If it grew with the square, it'd be 100."""
-    short, long = (cpu_seconds(make_timeline(count)) for count in (10_000, 100_000))
+    short, long = (measure(make_timeline(count)) for count in (10_000, 100_000))
     assert long < 30 * short, f"{label}: {short:.2f} s for 10,000 activities, but {long:.2f} s for 100,000"
 
 
@@ -38,6 +38,38 @@ def with_idle_watts(fixed):
     activities += [dict(name=f"a{number}", start=10, duration=5) for number in range(100_000)]
     activities.append(dict(name="last", start=50, duration=5, uses={"watts": 3_000}, fixed=fixed))
     return dict(horizon=100, equipment={"watts": 6_000}, activities=activities)
+
+
+def line_of_contacts(count):
+    """Each contact waits for the last, and for a task of its own. Once they're missed, each stands for more waits."""
+    activities = []
+    for number in range(0, count, 2):
+        activities.append(dict(name=f"a{number}", start=number, duration=1))
+        activities.append(dict(
+            name=f"pass{number}", start=number + 1, duration=1, uses={"antenna": 1}, after=[f"a{number}"], fixed=True))
+    return dict(horizon=count, equipment={"antenna": 1}, activities=activities)
+
+
+def around_one_contact(count):
+    """A contact waits for half of the tasks, and the other half wait for it."""
+    before = [dict(name=f"a{number}", start=0, duration=1) for number in range(count // 2)]
+    contact = dict(name="pass", start=1, duration=1, after=[each["name"] for each in before], fixed=True)
+    after = [dict(name=f"b{number}", start=2, duration=1, after=["pass"]) for number in range(count // 2)]
+    return dict(horizon=3, equipment={}, activities=before + [contact] + after)
+
+
+def line_of_tasks(count):
+    """Each is held by the last, so all of the trouble is traced to the first."""
+    activities = [dict(name=f"a{number}", start=number, duration=1, uses={"antenna": 1}) for number in range(count)]
+    return dict(horizon=count, equipment={"antenna": 1}, activities=activities)
+
+
+def forecast_seconds(timeline):
+    """Nothing has started by the horizon, so every contact is missed."""
+    entries = [dict(name=each["name"]) for each in timeline["activities"]]
+    with open("late.json", "w") as file:
+        json.dump(dict(now=timeline["horizon"], activities=entries), file)
+    return cpu_seconds(timeline, ["--progress", "late.json"], exit_code=4)
 
 
 def draw_jobs(rng, equipment):
@@ -87,6 +119,9 @@ def draw_timeline(seed, count):
 check_growth("an idle console", with_idle_console)
 for seed in range(12):
     check_growth(f"mission {seed}", lambda count: draw_timeline(seed, count))
+
+for shape in (line_of_contacts, around_one_contact, line_of_tasks):
+    check_growth(f"a forecast of {shape.__name__}", shape, forecast_seconds)
 
 movable, contact = (cpu_seconds(with_idle_watts(fixed)) for fixed in (False, True))
 assert contact < 6 * movable, f"{movable:.2f} s with one wait, but {contact:.2f} s with a contact's 3,000"

@@ -31,11 +31,12 @@ def make_timeline(count):
     return dict(horizon=now + 100, equipment=EQUIPMENT, activities=activities)
 
 
-def run(timeline, *options):
+def run(timeline, *options, exit_code=0):
     """Returns the printed tables, as rows of cells without their headings."""
     command = [os.environ["PROGRAM"], "-", *options]
-    output = subprocess.run(command, input=json.dumps(timeline), stdout=subprocess.PIPE, text=True, check=True).stdout
-    return [[re.split("  +", line) for line in table.splitlines()[1:]] for table in output.split("\n\n")]
+    finished = subprocess.run(command, input=json.dumps(timeline), stdout=subprocess.PIPE, text=True)
+    assert finished.returncode == exit_code, finished.returncode
+    return [[re.split("  +", line) for line in table.splitlines()[1:]] for table in finished.stdout.split("\n\n")]
 
 
 def check_limits(activities, spans):
@@ -140,6 +141,38 @@ def check_delays(timeline, columns, rows):
             assert cell in outcomes(timeline, waits, position(name), int(minutes)), (name, cell)
 
 
+def forecast(timeline, now, entries, exit_code):
+    with open("progress.json", "w") as file:
+        json.dump(dict(now=now, activities=entries), file)
+    return run(timeline, "--progress", "progress.json", exit_code=exit_code)
+
+
+def check_untouched_day(timeline, windows):
+    rows, trouble = forecast(timeline, 0, [], exit_code=0)
+    assert [(row[3], row[5]) for row in rows] == [(row[1], row[4]) for row in windows] and not trouble
+
+
+def check_bad_day(timeline):
+    """The first half goes as planned, and then some activities run long."""
+    activities, now, entries = timeline["activities"], timeline["horizon"] // 2, []
+    for activity in activities:
+        entry, end = dict(name=activity["name"]), activity["start"] + activity["duration"]
+        if activity["start"] <= now:
+            entry["started"] = activity["start"]
+        if end <= now:
+            entry["ended"] = end
+        if not activity["fixed"] and rng.random() < 0.1:
+            entry["duration"] = 100
+        entries.append(entry)
+
+    rows, trouble = forecast(timeline, now, entries, exit_code=4)
+    assert [row[0] for row in rows] == [activity["name"] for activity in activities]
+    in_trouble = [row[0] for row in rows if row[1] == "missed" or int(row[4]) > timeline["horizon"]]
+    assert [row[0] for row in trouble] == in_trouble
+    assert all(row[3] == row[2] for row, activity in zip(rows, activities) if activity["fixed"])
+    check_limits(activities, [(0, 0) if row[1] == "missed" else (int(row[3]), int(row[4])) for row in rows])
+
+
 timeline = make_timeline(3_000)
 windows, threads, (waits, slip), delays = run(timeline)
 threaded, frozen = read_waits(windows), old_waits(timeline["activities"])
@@ -156,3 +189,5 @@ threaded = read_waits(windows)
 check_windows(timeline, windows)
 check_threads(timeline, threaded, threads)
 check_delays(timeline, [threaded], delays)
+check_untouched_day(timeline, windows)
+check_bad_day(timeline)

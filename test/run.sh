@@ -37,6 +37,13 @@ expect_text err 'no-such-option'
 expect_exit 3 sh -c '"$@" > /dev/full' sh "$PROGRAM" "$examples/orbit.json"
 expect_text err 'the output is incomplete'
 
+# Lost output counts for more than the forecast's trouble.
+echo '{"now": 71, "activities": []}' > late.json
+expect_exit 4 "$PROGRAM" "$examples/orbit.json" --progress - < late.json
+expect_text out 'north-pass  missed'
+expect_exit 3 sh -c '"$@" > /dev/full' sh "$PROGRAM" "$examples/orbit.json" --progress late.json
+expect_exit 2 "$PROGRAM" "$examples/orbit.json" --progress .
+
 # The Python needs far more than three seconds for this timeline, so the system kills it, as it would
 # if memory ran out.
 python3 -c '
