@@ -1,6 +1,9 @@
 // When each activity will start and end, given what has really happened.
+import ./forecast_rules {
+  are_cleared_by, clears_at, follow_rules, follows_rules, is_forecast, one_clears_at,
+}
 import ./network { Network }
-import ./progress { Progress, Status }
+import ./progress { Progress, Status, is_possible }
 import ./timeline { Activity, Length, Minutes, Span }
 
 pub type State = done | running | waiting | missed
@@ -18,10 +21,15 @@ pub type Refusal =
   | too_large(activity: Size)                // It would end after the largest minute.
 
 pub fn make_forecast(network: Network, progress: Progress) -> List<Outlook> {
-  require progress.statuses.size == network.waits.size
+  proved require progress.fits(network.timeline)
+  claim never panics
+  claim if succeeds { is_forecast(network, progress, result) }
 
   var forecast = List<Outlook>()
   for at, activity in network.timeline.activities {
+    invariant forecast.size == at and follow_rules(network, progress, forecast)
+    invariant are_held_until_cleared(forecast, progress.now)
+
     forecast.push(
       next_outlook(forecast, activity, network.waits[at], progress.statuses[at], progress.now)
     )
@@ -38,6 +46,16 @@ fn next_outlook(
   status: Status,
   now: Minutes,
 ) -> Outlook {
+  proved require activity.planned.start < activity.planned.end
+    and is_possible(status, activity, now)
+  proved require are_held_until_cleared(earlier, now)
+    and every wait in waits { wait < earlier.size }
+  claim never panics
+  claim if succeeds {
+    follows_rules(result, activity, status, now, waits, earlier)
+      and is_held_until_cleared(result, earlier, now)
+  }
+
   at = earlier.size
 
   // An activity is done if it has ended by now, and otherwise its forecast ends later.
@@ -77,8 +95,16 @@ fn span_from(start: Minutes, duration: Length, at: Size) -> Span {
 // A missed contact stands for all of its own waits, but only the one that held it can matter. If
 // none did, they're all done, and no floor is earlier than now. So nothing is looked through twice.
 fn last_wait(forecast: [Outlook], waits: [Size], floor: Minutes) -> Size? {
+  proved require every wait in waits { wait < forecast.size }
+  proved require any now: Minutes { now <= floor and are_held_until_cleared(forecast, now) }
+  claim never panics
+  claim is_last(forecast, waits, floor, result)
+
   var last: Size? = none, last_end = floor
-  for wait in waits {
+  for done, wait in waits {
+    invariant is_last(forecast, waits[..done], floor, last)
+    invariant last_end == if last is some(other) { forecast[other].span.end } else { floor }
+
     other = if forecast[wait].state is :missed {
       forecast[wait].held_by else continue
     } else {
@@ -93,4 +119,29 @@ fn last_wait(forecast: [Outlook], waits: [Size], floor: Minutes) -> Size? {
   }
 
   last
+}
+
+spec fn is_last(forecast: [Outlook], waits: [Size], floor: Minutes, last: Size?) -> Bool {
+  match last {
+    none => are_cleared_by(forecast, waits, floor)
+    some(other) => other < forecast.size
+      and forecast[other].state is not :missed
+      and forecast[other].span.end > floor
+      and are_cleared_by(forecast, waits, forecast[other].span.end)
+      and one_clears_at(forecast, waits, forecast[other].span.end)
+  }
+}
+
+// A missed contact clears when the wait that held it ends, or now if none did.
+spec fn is_held_until_cleared(outlook: Outlook, forecast: [Outlook], now: Minutes) -> Bool {
+  outlook.state is not :missed or match outlook.held_by {
+    none => clears_at(outlook) == now
+    some(other) => other < forecast.size
+      and forecast[other].state is not :missed
+      and forecast[other].span.end == clears_at(outlook)
+  }
+}
+
+spec fn are_held_until_cleared(forecast: [Outlook], now: Minutes) -> Bool {
+  every outlook in forecast { is_held_until_cleared(outlook, forecast, now) }
 }

@@ -1,6 +1,6 @@
 // Reads a timeline's progress from JSON, and says what's wrong with one that doesn't make sense.
 import json { Json }
-import ./progress { Progress, Status, unreported }
+import ./progress { Progress, Status, is_possible, unreported }
 import ./timeline { Activity, Length, Minutes, Span, Timeline }
 import ./timeline_file { Invalid, Name }
 
@@ -17,14 +17,26 @@ data Entry {
 Entry is Json { null_is_none = false }  // A timeline can't have a null either.
 
 pub fn parse(source: [u8], timeline: Timeline) -> Progress {
+  claim never panics
+  claim if succeeds { result.fits(timeline) }
+
   file = json.decode_strict<File>(source) catch e { fail Invalid { message: "{e}" } }
 
   var activity_at = Map<Text, Size>()
-  for at, activity in timeline.activities { activity_at[activity.name] = at }
+  for at, activity in timeline.activities {
+    invariant every _, position in activity_at { position < at }
+
+    activity_at[activity.name] = at
+  }
 
   var statuses = timeline.activities.map(activity => unreported(activity))
   var listed = Set<Size>()
   for entry in file.activities {
+    invariant statuses.size == timeline.activities.size
+    invariant every each, status in statuses {
+      is_possible(status, timeline.activities[each], file.now)
+    }
+
     at = activity_at.get(entry.name) else fail invalid(entry, "isn't an activity")
     if listed.has(at) { fail invalid(entry, "is listed twice") }
     listed.add(at)
