@@ -14,7 +14,7 @@ pub data Outlook {
   span: Span,
   held_by: Size? = none,
   missed_by: Minutes = 0,  // how late a missed contact would start
-}
+} where missed_by <= Int.max_value() - span.start
 
 pub type Refusal =
   | out_of_turn(activity: Size, wait: Size)  // It has started, but that wait isn't done.

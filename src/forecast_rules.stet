@@ -1,8 +1,9 @@
-// The rules of a forecast, as claims state them.
+// The rules of a forecast, as claims state them, and what follows from them.
 import ./forecast { Outlook }
-import ./network { Network }
+import ./network { Network, obeys }
+import ./plan { Plan, units_in_use }
 import ./progress { Progress, Status }
-import ./timeline { Activity, Minutes }
+import ./timeline { Activity, Minutes, Span }
 
 // When an activity stops holding up those that wait for it. A missed contact takes no time, so it
 // clears when it would have started. That's how it stands for all of its own waits.
@@ -68,4 +69,101 @@ pub spec fn follow_rules(network: Network, progress: Progress, forecast: [Outloo
 
 pub spec fn is_forecast(network: Network, progress: Progress, forecast: [Outlook]) -> Bool {
   forecast.size == network.waits.size and follow_rules(network, progress, forecast)
+}
+
+// When each activity has its equipment. A missed contact never does.
+pub spec fn times_in_use(forecast: [Outlook]) -> [Span] {
+  forecast.map(outlook => if outlook.state is :missed {
+    Span { start: 0, end: 0 }
+  } else {
+    outlook.span
+  })
+}
+
+// **From now on, no equipment is asked for more units than it has.**
+pub proof fn stays_within_limits(
+  plan: Plan,
+  progress: Progress,
+  forecast: [Outlook],
+  kind: Size,
+  minute: Minutes,
+) {
+  spec timeline = plan.network.timeline
+
+  require is_forecast(plan.network, progress, forecast)
+  require kind < timeline.equipment.size, minute >= progress.now
+
+  claim units_in_use(timeline.activities, kind, times_in_use(forecast), minute)
+    <= timeline.equipment[kind].units
+
+  // The past may have broken the waits, but what's left of the day obeys them.
+  rest = forecast.map(outlook => part_from(outlook, progress.now))
+  prove obeys(plan.network.waits, rest)
+  prove units_in_use(timeline.activities, kind, times_in_use(forecast), minute)
+    == units_in_use(timeline.activities, kind, rest, minute)
+}
+
+spec fn part_from(outlook: Outlook, now: Minutes) -> Span {
+  end = max(clears_at(outlook), now)
+  Span { start: if outlook.state is :missed { end } else { max(outlook.span.start, now) }, end }
+}
+
+// A way for the day to go on, in which whatever hasn't started obeys its waits. Any contact that
+// hasn't started may be given up, and then takes no time.
+pub spec fn could_happen(network: Network, progress: Progress, timing: [Span]) -> Bool {
+  progress.fits(network.timeline)
+    and timing.size == network.waits.size
+    and every at, span in timing {
+      activity = network.timeline.activities[at]
+      match progress.statuses[at] {
+        :ended(real) => span == real
+        :started(start, duration) => span.start == start
+          and span.end >= start + duration
+          and (activity.is_fixed or span.end > progress.now)
+        :pending(not_before, duration) => span.start
+            >= max(activity.planned.start, max(progress.now, not_before))
+          and (every wait in network.waits[at] { timing[wait].end <= span.start })
+          and (activity.is_fixed or span.end >= span.start + duration)
+      }
+    }
+}
+
+// The forecast itself is one such way, with the missed contacts given up.
+pub proof fn forecast_could_happen(network: Network, progress: Progress, forecast: [Outlook]) {
+  require is_forecast(network, progress, forecast)
+  claim could_happen(network, progress, forecast.map(outlook => {
+    if outlook.state is :missed { part_from(outlook, progress.now) } else { outlook.span }
+  }))
+}
+
+// **Nothing is forecast later than it has to be, and there's no way to keep a missed contact.**
+pub proof fn is_no_later_than_forced(
+  network: Network,
+  progress: Progress,
+  forecast: [Outlook],
+  timing: [Span],
+  at: Size,
+) {
+  require is_forecast(network, progress, forecast), could_happen(network, progress, timing)
+  require at < forecast.size
+
+  spec (activity, outlook) = (network.timeline.activities[at], forecast[at])
+  claim outlook.span.start <= timing[at].start
+  claim if activity.is_fixed {
+    outlook.span == activity.planned
+  } else {
+    outlook.span.end <= timing[at].end
+  }
+
+  claim if outlook.state is :missed {
+    activity.planned.start < activity.planned.start + outlook.missed_by <= timing[at].start
+  }
+
+  decreases at
+
+  prove every wait in network.waits[at] {
+    clears_at(forecast[wait]) <= max(timing[wait].end, activity.planned.start)
+  } by {
+    is_no_later_than_forced(network, progress, forecast, timing, wait)
+  }
 }
