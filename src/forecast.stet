@@ -25,10 +25,18 @@ pub fn make_forecast(network: Network, progress: Progress) -> List<Outlook> {
   claim never panics
   claim if succeeds { is_forecast(network, progress, result) }
 
+  // It's only refused if no forecast follows the rules.
+  claim every other: List<Outlook> {
+    if is_forecast(network, progress, other) { succeeds }
+  }
+
   var forecast = List<Outlook>()
   for at, activity in network.timeline.activities {
     invariant forecast.size == at and follow_rules(network, progress, forecast)
     invariant are_held_until_cleared(forecast, progress.now)
+    invariant every other: List<Outlook> {
+      if is_forecast(network, progress, other) { clear_together(forecast, other) }
+    }
 
     forecast.push(
       next_outlook(forecast, activity, network.waits[at], progress.statuses[at], progress.now)
@@ -54,6 +62,14 @@ fn next_outlook(
   claim if succeeds {
     follows_rules(result, activity, status, now, waits, earlier)
       and is_held_until_cleared(result, earlier, now)
+  }
+
+  claim every other: List<Outlook> {
+    if earlier.size < other.size
+        and clear_together(earlier, other)
+        and follows_rules(other[earlier.size], activity, status, now, waits, other) {
+      succeeds and clears_at(result) == clears_at(other[earlier.size])
+    }
   }
 
   at = earlier.size
@@ -144,4 +160,9 @@ spec fn is_held_until_cleared(outlook: Outlook, forecast: [Outlook], now: Minute
 
 spec fn are_held_until_cleared(forecast: [Outlook], now: Minutes) -> Bool {
   every outlook in forecast { is_held_until_cleared(outlook, forecast, now) }
+}
+
+spec fn clear_together(forecast: [Outlook], other: [Outlook]) -> Bool {
+  forecast.size <= other.size
+    and every at, outlook in forecast { clears_at(outlook) == clears_at(other[at]) }
 }
