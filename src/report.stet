@@ -3,9 +3,11 @@ import unicode
 import ./comparison { is_as_loose }
 import ./delays { Delay }
 import ./forecast { Outlook, Refusal }
+import ./forecast_rules { is_forecast }
 import ./latest_ends
 import ./network { Network }
 import ./plan { Plan }
+import ./progress { Progress }
 import ./threading { Overload }
 import ./timeline { Timeline }
 import ./trouble { Trouble }
@@ -135,10 +137,14 @@ pub fn overload_message(timeline: Timeline, overload: Overload) -> Text {
 }
 
 pub fn forecast_tables(network: Network, forecast: [Outlook], troubles: [Trouble]) -> Text {
+  proved require any progress: Progress { is_forecast(network, progress, forecast) }
+
   outlooks_table(network, forecast) + "\n" + troubles_table(network.timeline, troubles)
 }
 
 fn outlooks_table(network: Network, forecast: [Outlook]) -> Text {
+  proved require any progress: Progress { is_forecast(network, progress, forecast) }
+
   activities = network.timeline.activities
   latest = latest_ends.work_back(network, forecast)
   var rows: List<List<Text>> = [
