@@ -33,6 +33,8 @@ pub fn make_forecast(network: Network, progress: Progress) -> List<Outlook> {
   var forecast = List<Outlook>()
   for at, activity in network.timeline.activities {
     invariant forecast.size == at and follow_rules(network, progress, forecast)
+
+    // This is why `last_wait` needn't look through a missed contact's waits.
     invariant are_held_until_cleared(forecast, progress.now)
     invariant every other: List<Outlook> {
       if is_forecast(network, progress, other) { clear_together(forecast, other) }
@@ -117,8 +119,7 @@ fn last_wait(forecast: [Outlook], waits: [Size], floor: Minutes) -> Size? {
   claim is_last(forecast, waits, floor, result)
 
   var last: Size? = none, last_end = floor
-  for done, wait in waits {
-    invariant is_last(forecast, waits[..done], floor, last)
+  for wait in waits {
     invariant last_end == if last is some(other) { forecast[other].span.end } else { floor }
 
     other = if forecast[wait].state is :missed {

@@ -2,7 +2,7 @@
 import ./forecast { Outlook }
 import ./forecast_rules { is_forecast }
 import ./latest_ends { are_worked_back }
-import ./network { Network, original_is_allowed }
+import ./network { Network }
 import ./progress { Progress }
 import ./timeline { Span, Timeline }
 import ./windows
@@ -33,24 +33,7 @@ pub proof fn forecast_is_the_plan(network: Network, progress: Progress, forecast
   if is_forecast(network, progress, forecast) {
     prove every at, outlook in forecast {
       outlook.state is :waiting and outlook.span == network.timeline.activities[at].planned
-    } by {
-      waits_as_planned(network, progress, forecast, at)
     }
-  }
-}
-
-proof fn waits_as_planned(network: Network, progress: Progress, forecast: [Outlook], at: Size) {
-  require is_untouched(network.timeline, progress), is_forecast(network, progress, forecast)
-  require at < forecast.size
-  claim forecast[at].state is :waiting
-    and forecast[at].span == network.timeline.activities[at].planned
-  decreases at
-
-  prove every wait in network.waits[at] {
-    forecast[wait].state is :waiting
-      and forecast[wait].span == network.timeline.activities[wait].planned
-  } by {
-    waits_as_planned(network, progress, forecast, wait)
   }
 }
 
@@ -62,7 +45,6 @@ pub proof fn can_slip_as_reported(network: Network, forecast: [Outlook], ends: [
     == windows.latest(network)[at].start - network.timeline.activities[at].planned.start
 
   activities = network.timeline.activities
-  original_is_allowed(network)
   prove every each, activity in activities { activity.planned.end <= ends[each] } by {
     ends_no_later(network, forecast, ends, network.timeline.original(), each)
   }
@@ -78,7 +60,8 @@ pub proof fn can_slip_as_reported(network: Network, forecast: [Outlook], ends: [
   })
 
   prove network.allows(timing)
-  prove timing[at].start <= windows.latest(network)[at].start
+
+  // Nor is it later, since it's an allowed timing too.
   ends_no_later(network, forecast, ends, windows.latest(network), at)
 }
 
