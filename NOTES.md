@@ -1,7 +1,10 @@
 # Notes
 
 ## Open questions
-None.
+- **Does a forecast have to take a few seconds even with thousands of units?** It has to use the report's
+  waits, and choosing those is slow for such equipment. With 5,000 watts shared out in uneven amounts,
+  a forecast of 100,000 activities takes up to 11 seconds, whatever is missed. That choice was left as
+  it is.
 
 ## Rules that must always hold
 1. However we shift things, as long as we obey the waits, no equipment is asked for more units than

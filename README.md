@@ -6,7 +6,7 @@ the timeline can slip without overloading its antennas, heaters or consoles.
 The old Python module made every activity wait for all earlier users of its equipment. `slip` threads
 the activities through individual units instead, so each waits only for those that hand it a unit.
 It still calls the old module, to show the difference. legacy/freeze_order.py stands in for that
-module, which wasn't supplied.
+module, which wasn't supplied. Given what has really happened so far, it forecasts the rest of the day.
 
 ## Running it
 Building needs Python 3.11 or later and a C compiler. Keep tmp/main.foreign beside the program.
@@ -14,8 +14,9 @@ Building needs Python 3.11 or later and a C compiler. Keep tmp/main.foreign besi
     stet build
     tmp/main examples/orbit.json
     tmp/main examples/orbit.json --delay ranging=20 --delay trim-burn=45
+    tmp/main examples/orbit.json --progress progress.json
 
-It prints four tables: each activity's earliest and latest start and its waits, each unit's users,
+The report has four tables: each activity's earliest and latest start and its waits, each unit's users,
 the totals, and how sample delays spread. examples/orbit.txt has the whole report. In part:
 
     Activity       Planned  Earliest  Latest  Can slip  Waits for
@@ -45,8 +46,9 @@ and 800 MB. With `--no-compare`, which leaves it out, 100,000 take a second or t
 thousands of units takes longer, since each unit's users are listed. With 5,000 watts shared out in
 uneven amounts, 100,000 activities can take 13 seconds and 2 GB, and print 560 MB.
 
-It exits with 1 if the timeline is invalid or is overloaded already, 2 for a wrong option or a file
-that can't be read, and 3 if the old module fails or the output can't be written.
+It exits with 1 if the timeline is invalid or is overloaded already, or the progress is refused, 2 for
+a wrong option or a file that can't be read, 3 if the old module fails or the output can't be written,
+and 4 if a forecast has trouble.
 
 ## The timeline
 A JSON file, or `-` for standard input. Times are whole minutes from 0, and everything has to end by
@@ -76,8 +78,56 @@ in use at its start. Each is released at the planned end of its last user. It co
 minute 0 if it's unused, if its last user is a fixed contact, or if the contact follows that user anyway
 through its `after`.
 
+## Forecasting the rest of the day
+`--progress FILE` prints a forecast in place of the report. The waits are those chosen for the timeline
+alone, and the old module isn't called. One of the two files may be `-`, and `--delay` can't be given.
+
+    {"now": 50, "activities": [
+      {"name": "warm-camera", "started": 0, "ended": 42},
+      {"name": "ranging", "started": 18, "duration": 60},
+      {"name": "trim-burn", "not_before": 90}]}
+
+An entry needs only its name, and whatever isn't listed hasn't started. `duration` replaces the planned
+one, `started` overrides `not_before`, and `ended` overrides `duration`. Times may pass the horizon.
+For examples/orbit.json, that progress gives, in part:
+
+    Activity       State    Planned  Start  End  Can slip  Held by
+    warm-camera    done           0      0   42
+    ranging        running       10     18   78        62
+    north-pass     missed        70     70   95     fixed  ranging
+    trim-burn      waiting       75     90  110        45
+    check-orbit    waiting      105    110  135        45  trim-burn
+
+    Activity    Trouble  By  Traced to
+    north-pass  missed    8  ranging
+
+- `done`: it has ended, and keeps its real times.
+- `running`: it ends after its duration, but no sooner than `now` + 1. A started contact ends as
+  planned, and is `done` from that minute.
+- `waiting`: it starts at the latest of its planned start, `now`, `not_before` and the ends of its waits.
+- `missed`: a contact that would start late by that rule. It keeps its planned times and uses no
+  equipment. In every rule here, a wait for it stands for all of its own waits instead.
+
+Here "Can slip" is the latest end less the forecast end, and may be negative. Latest ends are worked back
+through the waits from the horizon and the contacts that aren't missed, with the forecast's durations.
+"Held by" names the wait that ends last, if that's later than the planned start, `now` and `not_before`.
+Between equals it's the one listed first.
+
+The second table has each missed contact, with how late it would start, and each activity that ends
+past the horizon, with how far. "Traced to" is where following "Held by" stops. Neither quotes names.
+
+Progress is refused if it's malformed or the forecast passes minute 2^63 - 1, and for an activity:
+- whose name is unknown or repeated;
+- that started or ended later than `now`, ended without starting, or ended no later than it started;
+- that's a contact, and has a `duration`, a `not_before` or a time other than its planned one;
+- that has started, though one of its waits isn't done. Once that's done, the broken wait is history.
+
+A forecast of 100,000 activities takes about a second, however many contacts are missed. Nearly all of
+that is choosing the waits, so with the 5,000 watts above it can take 11 seconds and 850 MB.
+
 ## What's proved
-The proofs start from the timeline as it was read, and stop at the values that go into the report.
+The proofs start from the timeline and the progress as they were read, and stop at the values that go
+into the tables.
 
 **The waits.**
 - Every workable timeline gets waits. The search ends and doesn't panic, memory permitting. If it
@@ -107,7 +157,19 @@ The proofs start from the timeline as it was read, and stop at the values that g
   after it, neither figure is higher, and no window is narrower.
 - The old waits are just those that the Python returned, along with each `after`.
 
-Reading a file can't panic either, whatever is in it.
+**The forecast.**
+- Each state, start and end follows the rules above, and so does how late a missed contact would start.
+  Every contact keeps its planned times. Progress that has been read is only refused if no forecast
+  follows the rules, and working one out can't panic.
+- From `now` on, it asks no equipment for more units than it has, even when contacts are missed.
+- However the day goes on under those rules, and whichever contacts are given up, nothing starts sooner
+  than forecast, no movable activity ends sooner, and no missed contact can start on time.
+- The latest ends behind "Can slip" are worked back as described above, and can't overflow.
+- With nothing reported at minute 0, everything is waiting at its planned times, and can slip just as
+  far as the report says.
+- The old module isn't called.
+
+Reading a timeline or its progress can't panic either, whatever is in the file.
 
 ## What's checked on each run
 Nothing is proved about the Python. A run checks that its waits allow the original timeline and that
@@ -117,13 +179,15 @@ without that. The Python runs in a sandbox with no access to your files or the n
 The search's own answer is checked for safety too, though it's proved always to pass.
 
 ## What's only tested
-- That the file and `--delay` are read as they were meant, and which sample delays are chosen.
+- That the files and `--delay` are read as they were meant, and which sample delays are chosen.
 - The totals, the list of users in an overload's message, the printing and the exit codes.
   src/whole_report.tests reads every cell back and compares it with a slow model, and test/large.py
   reads back reports of up to 100,000 activities.
+- In a forecast, "Held by", the table of trouble, and which activities a refusal names.
+  src/whole_forecast.tests compares every printed cell with a slow model.
 - That each list of names reads back in just one way.
 - That the Python is told the right equipment, and makes each activity wait for just its earlier users.
 - Which of the waits that a cutoff allows are chosen, and which a movable activity gets.
   src/choice_of_waits.tests compares them with a slow model.
 - That no added wait follows from the others. They may not be the fewest possible.
-- The speed. test/growth.py checks that the time grows in step with the timeline.
+- The speed. test/growth.py checks that the time grows in step with the timeline, for forecasts too.
