@@ -1,10 +1,12 @@
 # Notes
 
 ## Open questions
-- **Does a forecast have to take a few seconds even with thousands of units?** It has to use the report's
-  waits, and choosing those is slow for such equipment. With 5,000 watts shared out in uneven amounts,
-  a forecast of 100,000 activities takes up to 11 seconds, whatever is missed. That choice was left as
-  it is.
+- **Should what waited for a cancelled activity still wait for all that it waited for?** The ticket only
+  says that nothing waits for the cancelled one. Dropping its waits as well would break rule 9: if A, B
+  and C take turns on one antenna and B is cancelled, C could start while A still has it. So a wait for
+  it stands for all of its own waits, as with a missed contact, and the others keep their order. That
+  includes its `after`, which may be all that keeps two users of a unit apart. The cost is that C can be
+  held by A, or refused for starting before A is done, even where they share no equipment.
 
 ## Rules that must always hold
 1. However we shift things, as long as we obey the waits, no equipment is asked for more units than
@@ -19,10 +21,14 @@
    than its cutoff, which README.md defines.
 8. Every list of names in the report can be read back in just one way.
 9. From `now` on, a forecast asks no equipment for more units than it has, even when contacts are
-   missed.
+   missed or activities are cancelled.
 10. Nothing is forecast later than the forecast's rules force, so a contact is only called missed if
     obeying the waits can't keep it.
 11. With nothing reported at minute 0, the forecast is the plan, with the report's own "Can slip".
+12. A cancelled activity is never trouble, and is never given as the cause of any.
+13. Cancelling something never makes anything else later, and never loses a contact that would have
+    been kept.
+14. Progress that cancels nothing gives the same answer as it did before activities could be cancelled.
 
 ## Other rules
 - Activities are listed by planned start, and in the file's order where they start together.
@@ -52,4 +58,6 @@
 - In a forecast, what a kept contact waits for has until that contact's start, however late things run
   after the contact.
 - An activity that's done is still trouble if it ended past the horizon.
-- A missed contact is passed over even by an activity whose `after` names it.
+- A missed contact or a cancelled activity is passed over even by an activity whose `after` names it.
+- A cancelled activity's planned start holds nothing up, so what waited for it may have started sooner.
+- With thousands of units, a forecast may take as long as choosing the waits does.
