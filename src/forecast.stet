@@ -6,9 +6,10 @@ import ./network { Network }
 import ./progress { Progress, Status, is_possible }
 import ./timeline { Activity, Length, Minutes, Span }
 
-pub type State = done | running | waiting | missed
+pub type State = done | running | waiting | missed | cancelled
 
-// What's forecast for one activity.
+// What's forecast for one activity. A cancelled one has an empty span, at the minute when its waits
+// have ended or else now, and passes on to its waiters whatever holds it.
 pub data Outlook {
   state: State,
   span: Span,
@@ -34,7 +35,7 @@ pub fn make_forecast(network: Network, progress: Progress) -> List<Outlook> {
   for at, activity in network.timeline.activities {
     invariant forecast.size == at and follow_rules(network, progress, forecast)
 
-    // This is why `last_wait` needn't look through a missed contact's waits.
+    // This is why `last_wait` needn't look through the waits of what it passes over.
     invariant are_held_until_cleared(forecast, progress.now)
     invariant every other: List<Outlook> {
       if is_forecast(network, progress, other) { clear_together(forecast, other) }
@@ -77,7 +78,7 @@ fn next_outlook(
   at = earlier.size
 
   // An activity is done if it has ended by now, and otherwise its forecast ends later.
-  if status is not :pending(_, _) and last_wait(earlier, waits, now) is some(wait) {
+  if status is :started(_, _) | :ended(_) and last_wait(earlier, waits, now) is some(wait) {
     fail Refusal.out_of_turn(at, wait)
   }
 
@@ -100,6 +101,11 @@ fn next_outlook(
 
       Outlook { state: :waiting, span: span_from(start, duration, at), held_by }
     }
+    :cancelled => {
+      held_by = last_wait(earlier, waits, now)
+      end = if held_by is some(wait) { earlier[wait].span.end } else { now }
+      Outlook { state: :cancelled, span: Span { start: end, end }, held_by }
+    }
   }
 }
 
@@ -110,8 +116,9 @@ fn span_from(start: Minutes, duration: Length, at: Size) -> Span {
 // The wait that ends last, if that's later than the floor. Between equals it's the one listed
 // first.
 //
-// A missed contact stands for all of its own waits, but only the one that held it can matter. If
-// none did, they're all done, and no floor is earlier than now. So nothing is looked through twice.
+// A missed contact or a cancelled activity is passed over, and stands for all of its own waits. But
+// only the one that held it can matter. If none did, they're all done, and no floor is earlier than
+// now. So nothing is looked through twice.
 fn last_wait(forecast: [Outlook], waits: [Size], floor: Minutes) -> Size? {
   proved require every wait in waits { wait < forecast.size }
   proved require any now: Minutes { now <= floor and are_held_until_cleared(forecast, now) }
@@ -122,7 +129,7 @@ fn last_wait(forecast: [Outlook], waits: [Size], floor: Minutes) -> Size? {
   for wait in waits {
     invariant last_end == if last is some(other) { forecast[other].span.end } else { floor }
 
-    other = if forecast[wait].state is :missed {
+    other = if forecast[wait].state is :missed | :cancelled {
       forecast[wait].held_by else continue
     } else {
       wait
@@ -142,19 +149,19 @@ spec fn is_last(forecast: [Outlook], waits: [Size], floor: Minutes, last: Size?)
   match last {
     none => are_cleared_by(forecast, waits, floor)
     some(other) => other < forecast.size
-      and forecast[other].state is not :missed
+      and forecast[other].state is not :missed | :cancelled
       and forecast[other].span.end > floor
       and are_cleared_by(forecast, waits, forecast[other].span.end)
       and one_clears_at(forecast, waits, forecast[other].span.end)
   }
 }
 
-// A missed contact clears when the wait that held it ends, or now if none did.
+// What's passed over clears when the wait that held it ends, or now if none did.
 spec fn is_held_until_cleared(outlook: Outlook, forecast: [Outlook], now: Minutes) -> Bool {
-  outlook.state is not :missed or match outlook.held_by {
+  outlook.state is not :missed | :cancelled or match outlook.held_by {
     none => clears_at(outlook) == now
     some(other) => other < forecast.size
-      and forecast[other].state is not :missed
+      and forecast[other].state is not :missed | :cancelled
       and forecast[other].span.end == clears_at(outlook)
   }
 }

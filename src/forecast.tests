@@ -81,6 +81,26 @@ test "an activity can't have started until its waits are done" {
   expect forecast_of(past_two_contacts(), 35, [ended(0, 35)] + rest)[4].span.start == 30
 }
 
+test "a cancelled task or contact takes no time, before or after its planned start" {
+  now = each(0, 15, 50, Int.max_value())
+  expect task_at(now, :cancelled) == outlook(:cancelled, now, now)
+  expect contact_at(now, :cancelled) == outlook(:cancelled, now, now)
+}
+
+test "a wait for a cancelled activity stands for its own waits" {
+  between: List<Status> = [:cancelled, each(:cancelled, :pending(0, 5))]
+  expect forecast_of(past_two_contacts(), 0, [:started(0, 50), :cancelled] + between)[4]
+    == outlook(:waiting, 50, 60, 0)
+  expect forecast_of(past_two_contacts(), 0, [:cancelled, :cancelled] + between)[4]
+    == outlook(:waiting, 30, 40)
+}
+
+test "an activity can have started before a cancelled wait was due, but not ahead of its waits" {
+  rest: List<Status> = [:cancelled, :cancelled, :cancelled, :started(5, 10)]
+  expect forecast_of(past_two_contacts(), 5, [ended(0, 5)] + rest)[4] == outlook(:running, 5, 15)
+  expect forecast_of(past_two_contacts(), 5, [:started(0, 5)] + rest) fails :out_of_turn(4, 0)
+}
+
 test "a forecast may reach the largest minute, but not pass it" {
   largest = Int.max_value()
   expect task_at(0, :pending(largest - 1, 1)).span.end == largest

@@ -6,7 +6,8 @@ import ./progress { Progress, Status }
 import ./timeline { Activity, Minutes, Span }
 
 // When an activity stops holding up those that wait for it. A missed contact takes no time, so it
-// clears when it would have started. That's how it stands for all of its own waits.
+// clears when it would have started. That's how it stands for all of its own waits. A cancelled
+// activity does the same, by its empty span.
 pub spec fn clears_at(outlook: Outlook) -> Int {
   if outlook.state is :missed { outlook.span.start + outlook.missed_by } else { outlook.span.end }
 }
@@ -28,7 +29,7 @@ pub spec fn follows_rules(
   forecast: [Outlook],
 ) -> Bool {
   (state, span) = (outlook.state, outlook.span)
-  (not activity.is_fixed or span == activity.planned) and match status {
+  (not activity.is_fixed or status is :cancelled or span == activity.planned) and match status {
     :ended(real) => are_cleared_by(forecast, waits, now) and state is :done and span == real
     :started(start, duration) => are_cleared_by(forecast, waits, now)
       and span.start == start
@@ -47,6 +48,10 @@ pub spec fn follows_rules(
           state is :waiting
         }
     }
+    :cancelled => state is :cancelled
+      and now <= span.start == span.end
+      and are_cleared_by(forecast, waits, span.end)
+      and (span.end == now or one_clears_at(forecast, waits, span.end))
   }
 }
 
@@ -109,7 +114,7 @@ spec fn part_from(outlook: Outlook, now: Minutes) -> Span {
 }
 
 // A way for the day to go on, in which whatever hasn't started obeys its waits. Any contact that
-// hasn't started may be given up, and then takes no time.
+// hasn't started may be given up, and then takes no time, as a cancelled activity does.
 pub spec fn could_happen(network: Network, progress: Progress, timing: [Span]) -> Bool {
   progress.fits(network.timeline)
     and timing.size == network.waits.size
@@ -124,6 +129,8 @@ pub spec fn could_happen(network: Network, progress: Progress, timing: [Span]) -
             >= max(activity.planned.start, max(progress.now, not_before))
           and (every wait in network.waits[at] { timing[wait].end <= span.start })
           and (activity.is_fixed or span.end >= span.start + duration)
+        :cancelled => span.start >= progress.now
+          and every wait in network.waits[at] { timing[wait].end <= span.start }
       }
     }
 }

@@ -6,7 +6,7 @@ import ./progress { Progress }
 
 // Works back through the waits from the horizon and the contacts that are kept, with the forecast's
 // durations. It stops at whatever has started, so an end means nothing for an activity that's done.
-// For a missed contact, it's when that contact's waits have to end.
+// For a missed contact or a cancelled activity, it's when its own waits have to end.
 pub fn work_back(network: Network, forecast: [Outlook]) -> List<Int> {
   proved require any progress: Progress { is_forecast(network, progress, forecast) }
   claim never panics
@@ -20,7 +20,7 @@ pub fn work_back(network: Network, forecast: [Outlook]) -> List<Int> {
 
     latest_start = match outlook.state {
       :done | :running => continue
-      :missed => ends[at]
+      :missed | :cancelled => ends[at]
       :waiting if network.timeline.activities[at].is_fixed => outlook.span.start
       :waiting => ends[at] - outlook.span.duration()
     }
@@ -47,7 +47,7 @@ pub fn work_back(network: Network, forecast: [Outlook]) -> List<Int> {
 pub spec fn needs_waits_by(network: Network, outlook: Outlook, is_fixed: Bool, end: Int) -> Int {
   match outlook.state {
     :done | :running => network.timeline.horizon
-    :missed => end
+    :missed | :cancelled => end
     :waiting if is_fixed => outlook.span.start
     :waiting => end - (outlook.span.end - outlook.span.start)
   }

@@ -24,6 +24,12 @@ test "a missed contact passes on the bound of whatever waits for it" {
   expect ends_with_durations([10, 31, 10, 10, 5]) == [54, 85, 85, 95, 100]
 }
 
+test "a cancelled task or contact passes on the bound of whatever waits for it" {
+  ten: Status = :pending(0, 10)
+  expect ends_of_line(0, [ten, :cancelled, ten, ten, ten])[0] == 40
+  expect ends_of_line(0, [ten, ten, :cancelled, ten, ten])[..2] == [70, 80]
+}
+
 test "the longest durations don't overflow, even if broken waits let them overlap" {
   largest = Int.max_value()
   expect ends_with_durations([1, largest - 13, 10, 1, 1])[0] == 98 - (largest - 13)

@@ -5,6 +5,7 @@ pub type Status =
   | pending(not_before: Minutes, duration: Length)
   | started(start: Minutes, duration: Length)
   | ended(Span)
+  | cancelled
 
 // There's a status for each of the timeline's activities, in the same order.
 pub data Progress { now: Minutes, statuses: List<Status> }
@@ -30,5 +31,6 @@ pub spec fn is_possible(status: Status, activity: Activity, now: Minutes) -> Boo
     :started(start, duration) => start <= now
       and (not activity.is_fixed or (start == planned.start and start + duration == planned.end))
     :ended(span) => span.start < span.end <= now and (not activity.is_fixed or span == planned)
+    :cancelled => true
   }
 }

@@ -151,6 +151,11 @@ fn outlooks_table(network: Network, forecast: [Outlook]) -> Text {
     ["Activity", "State", "Planned", "Start", "End", "Can slip", "Held by"],
   ]
   for at, outlook in forecast {
+    if outlook.state is :cancelled {
+      rows.push([activities[at].name, outlook.state.name, "{activities[at].planned.start}"])
+      continue
+    }
+
     can_slip: Text = if activities[at].is_fixed {
       "fixed"
     } else if outlook.state is :done {

@@ -18,7 +18,7 @@ pub fn find(forecast: [Outlook], horizon: Minutes) -> List<Trouble> {
 
     if outlook.state is :missed {
       found.push(Trouble { activity, kind: :missed, minutes: outlook.missed_by, traced_to })
-    } else if outlook.span.end > horizon {
+    } else if outlook.state is not :cancelled and outlook.span.end > horizon {
       minutes = outlook.span.end - horizon
       found.push(Trouble { activity, kind: :past_horizon, minutes, traced_to })
     }

@@ -15,3 +15,13 @@ test "trouble is traced along what held it, and may be its own source" {
   ]
   expect find(forecast[..3], 130).is_empty()
 }
+
+test "a cancelled activity isn't trouble, even if its waits end past the horizon" {
+  forecast = [
+    Outlook { state: :running, span: Span { start: 0, end: 130 } },
+    Outlook { state: :cancelled, span: Span { start: 130, end: 130 }, held_by: 0 },
+  ]
+
+  expect find(forecast, 100)
+    == [Trouble { activity: 0, kind: :past_horizon, minutes: 30, traced_to: 0 }]
+}
