@@ -15,6 +15,16 @@ const one_antenna = `
   ]}
   `
 
+const antenna_and_heater = `
+  {"horizon": 120, "equipment": {"antenna": 1, "heater": 1}, "activities": [
+    {"name": "warm", "start": 0, "duration": 30, "uses": {"heater": 1}},
+    {"name": "calibrate", "start": 10, "duration": 20, "uses": {"antenna": 1}},
+    {"name": "image", "start": 35, "duration": 20, "after": ["warm"]},
+    {"name": "pass", "start": 60, "duration": 20, "uses": {"antenna": 1}, "fixed": true},
+    {"name": "bake", "start": 70, "duration": 30, "uses": {"heater": 1}}
+  ]}
+  `
+
 // Whichever file the options call `-` is given on standard input.
 fn expect_run(
   timeline: Str,
@@ -232,4 +242,146 @@ test "a delay can't be tried on a forecast" with scenarios {
     CommandResult { exit_code: 2, stderr: "{message}\n" },
     "- --progress progress.json --delay ranging=5",
   )
+}
+
+test "cancelling what a contact waits for saves it" with scenarios {
+  progress = `
+    {"now": 50, "activities": [
+      {"name": "warm-camera", "started": 0, "ended": 42},
+      {"name": "ranging", "cancelled": true},
+      {"name": "trim-burn", "not_before": 90}
+    ]}
+    `
+  tables = `
+    Activity       State      Planned  Start  End  Can slip  Held by
+    warm-camera    done             0      0   42
+    warm-tanks     waiting          0     50   90        45
+    ranging        cancelled       10
+    take-images    waiting         35     50   80        60
+    load-commands  waiting         40     50   70        65
+    bake-sensor    waiting         45     50  100       100
+    north-pass     waiting         70     70   95     fixed
+    trim-burn      waiting         75     90  110        45
+    send-images    waiting        100    100  140        40
+    check-orbit    waiting        105    110  135        45  trim-burn
+    warm-battery   waiting        110    110  150        90
+    dump-logs      waiting        145    145  165        75
+    south-pass     waiting        180    180  210     fixed
+
+    Activity  Trouble  By  Traced to
+
+    `
+  expect_run(orbit.utf8_lossy(), progress, CommandResult { stdout: tables })
+}
+
+test "nothing waits for a cancelled activity, even by its after" with scenarios {
+  progress = `
+    {"now": 20, "activities": [
+      {"name": "warm", "cancelled": true},
+      {"name": "calibrate", "started": 12, "cancelled": false}
+    ]}
+    `
+  tables = `
+    Activity   State      Planned  Start  End  Can slip  Held by
+    warm       cancelled        0
+    calibrate  running         10     12   32        28
+    image      waiting         35     35   55        65
+    pass       waiting         60     60   80     fixed
+    bake       waiting         70     70  100        20
+
+    Activity  Trouble  By  Traced to
+
+    `
+  expect_run(antenna_and_heater, progress, CommandResult { stdout: tables })
+}
+
+test "a contact that was called off is no trouble after its time" with scenarios {
+  progress = `
+    {"now": 85, "activities": [
+      {"name": "warm", "started": 0, "ended": 30},
+      {"name": "calibrate", "started": 10, "ended": 30},
+      {"name": "image", "started": 35, "ended": 55},
+      {"name": "pass", "cancelled": true},
+      {"name": "bake", "started": 70}
+    ]}
+    `
+  tables = `
+    Activity   State      Planned  Start  End  Can slip  Held by
+    warm       done             0      0   30
+    calibrate  done            10     10   30
+    image      done            35     35   55
+    pass       cancelled       60
+    bake       running         70     70  100        20
+
+    Activity  Trouble  By  Traced to
+
+    `
+  expect_run(antenna_and_heater, progress, CommandResult { stdout: tables })
+}
+
+test "a cancelled activity's duration and not_before have no effect" with scenarios {
+  progress = `
+    {"now": 10, "activities": [
+      {"name": "warm", "started": 0},
+      {"name": "image", "cancelled": true, "not_before": 200, "duration": 500},
+      {"name": "calibrate", "started": 10, "duration": 55},
+      {"name": "bake", "cancelled": true}
+    ]}
+    `
+  tables = `
+    Activity   State      Planned  Start  End  Can slip  Held by
+    warm       running          0      0   30        90
+    calibrate  running         10     10   65        55
+    image      cancelled       35
+    pass       missed          60     60   80     fixed  calibrate
+    bake       cancelled       70
+
+    Activity  Trouble  By  Traced to
+    pass      missed    5  calibrate
+
+    `
+  expect_run(antenna_and_heater, progress, CommandResult { exit_code: 4, stdout: tables })
+}
+
+test "a contact can have started once its wait is cancelled" with scenarios {
+  progress = `
+    {"now": 65, "activities": [
+      {"name": "warm", "cancelled": true},
+      {"name": "calibrate", "cancelled": true},
+      {"name": "image", "started": 35, "ended": 50},
+      {"name": "pass", "started": 60},
+      {"name": "bake", "duration": 60}
+    ]}
+    `
+  tables = `
+    Activity   State      Planned  Start  End  Can slip  Held by
+    warm       cancelled        0
+    calibrate  cancelled       10
+    image      done            35     35   50
+    pass       running         60     60   80     fixed
+    bake       waiting         70     70  130       -10
+
+    Activity  Trouble           By  Traced to
+    bake      past the horizon  10  bake
+
+    `
+  expect_run(antenna_and_heater, progress, CommandResult { exit_code: 4, stdout: tables })
+}
+
+test "what has started can't be cancelled" with scenarios {
+  progress = `{"now": 20, "activities": [{"name": "calibrate", "started": 10, "cancelled": true}]}`
+  message = `slip: --progress: "calibrate" is cancelled, so it can't have started or ended`
+  expect_run(antenna_and_heater, progress, CommandResult { exit_code: 1, stderr: "{message}\n" })
+}
+
+test "a cancelled contact still can't have a duration" with scenarios {
+  progress = `{"now": 20, "activities": [{"name": "pass", "cancelled": true, "duration": 20}]}`
+  message = `slip: --progress: "pass" is a contact, so it can't have a duration or a not_before`
+  expect_run(antenna_and_heater, progress, CommandResult { exit_code: 1, stderr: "{message}\n" })
+}
+
+test "cancelled has to be true or false" with scenarios {
+  progress = `{"now": 20, "activities": [{"name": "warm", "cancelled": "yes"}]}`
+  message = `slip: --progress: "activities[0].cancelled": must be true or false`
+  expect_run(antenna_and_heater, progress, CommandResult { exit_code: 1, stderr: "{message}\n" })
 }

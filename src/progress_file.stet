@@ -12,6 +12,7 @@ data Entry {
   ended: Minutes?,
   duration: Length?,
   not_before: Minutes?,
+  cancelled: Bool = false,
 }
 
 Entry is Json { null_is_none = false }  // A timeline can't have a null either.
@@ -68,6 +69,11 @@ fn Entry.check_as_planned(self, planned: Span) {
 }
 
 fn Entry.status(self, activity: Activity, now: Minutes) -> Status {
+  if @cancelled {
+    if @started is none and @ended is none { return :cancelled }
+    fail invalid(self, "is cancelled, so it can't have started or ended")
+  }
+
   duration = @duration else activity.planned.duration()
   start = @started else {
     if @ended is not none { fail invalid(self, "has ended, but hasn't started") }

@@ -43,6 +43,30 @@ test complaint {
   `{"name": "at-20", "ended": 30}`                => `"at-20" has ended, but hasn't started`
 }
 
+test "cancelling overrides a duration and a not_before, and false is the same as leaving it out" {
+  rest = each("", `, "duration": 3, "not_before": 500`)
+  expect first_status(`{"name": "at-5", "cancelled": true` + rest + "}") == :cancelled
+  expect with_entries(`{"name": "at-20", "cancelled": true}`).statuses[1] == :cancelled
+
+  entry = `{"name": "at-5"` + rest + each("", `, "started": 5`, `, "started": 5, "ended": 6`)
+  expect first_status(entry + `, "cancelled": false}`) == first_status(entry + "}")
+}
+
+test "what's cancelled can't have started or ended" {
+  name = each("at-5", "at-20")
+  times = each(`"started": 20`, `"ended": 30`, `"started": 20, "ended": 30`)
+  expect complaint(`{"cancelled": true, "name": ` + "\"{name}\", {times}}")
+    == "\"{name}\" is cancelled, so it can't have started or ended"
+}
+
+test "cancelled is true or false, and the fields beside it are still checked" {
+  value = each("null", "0", "1", `"true"`, "[]", `true, "cancelled": true`)
+  expect complaint(`{"name": "at-5", "cancelled": ` + "{value}}").contains("cancelled")
+  expect complaint(`{"name": "at-5", "cancelled": true, "duration": 0}`).contains("duration")
+  expect complaint(`{"name": "at-5", "cancelled": true, "not_before": -1}`).contains("not_before")
+  expect complaint(`{"name": "at-20", "cancelled": true, "not_before": 0}`).contains("is a contact")
+}
+
 test "a field that's out of range, null, misspelled or repeated is named" {
   field = each("started", "ended", "duration", "not_before")
   value = each("-1", "null", "1.5", `"1"`, "9223372036854775808", "1, \"{field}\": 1")
