@@ -16,16 +16,19 @@ data News is Json {
   ended: Int? = none,
   duration: Int? = none,
   not_before: Int? = none,
+  cancelled: Bool? = none,
 }
 
 data Line { entry: Entry, state: Text, start: Int, end: Int, held_by: Text?, late_by: Int = 0 }
+
+fn Line.never_runs(self) -> Bool { @state == "missed" or @state == "cancelled" }
 
 // The lines so far, in the usual order.
 data Model { horizon: Int, waits: NamedWaits, lines: Map<Text, Line> = Map() }
 
 fn Model.has_wait(self, name: Str, other: Str) -> Bool {
   @waits[name].any(wait => {
-    if @lines[wait].state == "missed" { @has_wait(wait, other) } else { wait == other }
+    if @lines[wait].never_runs() { @has_wait(wait, other) } else { wait == other }
   })
 }
 
@@ -34,6 +37,11 @@ fn Model.waits_of(self, name: Str) -> List<Line> {
 }
 
 fn Model.add(edit self, entry: Entry, news: News, now: Int) {
+  if news.cancelled == true {
+    @lines[entry.name] = Line { entry, state: "cancelled", start: 0, end: 0, held_by: none }
+    return
+  }
+
   duration = news.duration else entry.duration
   if news.started is some(start) {
     end = if entry.fixed { entry.end() } else { news.ended else max(start + duration, now + 1) }
@@ -57,7 +65,7 @@ fn Model.add(edit self, entry: Entry, news: News, now: Int) {
 
 fn Model.latest_end(self, name: Str) -> Int {
   followers =
-    @lines.values().filter(line => line.state != "missed" and @has_wait(line.entry.name, name))
+    @lines.values().filter(line => not line.never_runs() and @has_wait(line.entry.name, name))
   latest_starts = followers.map(line => {
     if line.entry.fixed {
       line.start
@@ -77,6 +85,11 @@ fn Model.source(self, name: Str) -> Text {
 fn Model.tables(self) -> List<List<Row>> {
   var forecast = List<Row>(), trouble = List<Row>()
   for name, line in @lines {
+    if line.state == "cancelled" {
+      forecast.push([name, line.state, "{line.entry.start}"])
+      continue
+    }
+
     var row: Row = [name, line.state, "{line.entry.start}", "{line.start}", "{line.end}"]
     if line.entry.fixed {
       row.push("fixed")
@@ -138,14 +151,21 @@ fn draw_news(file: File, entry: Entry, now: Int, has_started: Bool, edit rng: ra
 }
 
 // A day, its model, and each message that could refuse it. Now and then something starts too soon.
-fn draw_day(file: File, waits: NamedWaits, edit rng: random.Rng) -> (Day, Model, List<Text>) {
+fn draw_day(
+  file: File,
+  waits: NamedWaits,
+  may_cancel: Bool,
+  edit rng: random.Rng,
+) -> (Day, Model, List<Text>) {
   now = draw_minute(file, (file.horizon + 5) / (1 + rng.below(4)), edit rng)
   var day = Day { now, activities: [] }, model = Model { horizon: file.horizon, waits }
   var refusals = List<Text>()
   for entry in file.in_order() {
     undone = model.waits_of(entry.name).filter(line => line.state != "done")
     has_started = if undone.is_empty() { rng.below(4) > 0 } else { rng.below(60) == 0 }
-    news = draw_news(file, entry, now, has_started, edit rng)
+    is_cancelled = may_cancel and rng.below(4) == 0
+    var news = draw_news(file, entry, now, has_started and not is_cancelled, edit rng)
+    if is_cancelled or rng.below(8) == 0 { news.cancelled = is_cancelled }
     if news != (News { name: entry.name }) or rng.below(2) == 0 { day.activities.push(news) }
     model.add(entry, news, now)
 
@@ -181,8 +201,9 @@ fn run_forecast(day: Day) -> CommandResult {
 fn check_limits(file: File, now: Int, rows: [Row]) {
   var in_use = List<Entry>()
   for at, entry in file.in_order() {
+    if rows[at][1] == "missed" or rows[at][1] == "cancelled" { continue }
     (start, end) = (number(rows[at][3]), number(rows[at][4]))
-    if rows[at][1] != "missed" { in_use.push(Entry { ..entry, start, duration: end - start }) }
+    in_use.push(Entry { ..entry, start, duration: end - start })
   }
 
   for kit, units in file.equipment {
@@ -194,8 +215,8 @@ test "every cell of a forecast is what the model says" (seed: Int) with scenario
   var rng = random.new(seed)
   file = draw_mission(edit rng)
   with_timeline(file, windows => {
-    for _ in 0..5 {
-      (day, model, refusals) = draw_day(file, read_waits(windows), edit rng)
+    for round in 0..10 {
+      (day, model, refusals) = draw_day(file, read_waits(windows), may_cancel: round >= 5, edit rng)
       run = run_forecast(day)
       if not refusals.is_empty() {
         expect (run.exit_code, run.stdout) == (1, "")
@@ -207,6 +228,48 @@ test "every cell of a forecast is what the model says" (seed: Int) with scenario
       expect read_tables(run.stdout) == expected
       expect (run.exit_code, run.stderr) == (if expected[1].is_empty() { 0 } else { 4 }, "")
       check_limits(file, day.now, read_tables(run.stdout)[0])
+    }
+  })
+}
+
+fn Day.cancelling(self, name: Str) -> Day {
+  var news = @activities.first_where(each => each.name == name) else News { name }
+  news.cancelled = true
+  Day { now: @now, activities: @activities.filter(each => each.name != name) + [news] }
+}
+
+// This doesn't use the model, so it would notice a harmful rule that the model shares.
+fn check_no_worse(before: CommandResult, after: CommandResult) {
+  expect after.exit_code == 0 or (after.exit_code, before.exit_code) == (4, 4)
+  (was, now) = (read_tables(before.stdout), read_tables(after.stdout))
+  for at, row in now[0] {
+    if row[1] == "cancelled" {
+      expect not now[0].any(other => other.get(6) == row[0])
+      expect not now[1].any(other => other[0] == row[0] or other[3] == row[0])
+      continue
+    }
+
+    expect row[1] == was[0][at][1] or (was[0][at][1] == "missed" and row[1] == "waiting")
+    expect number(row[3]) <= number(was[0][at][3]) and number(row[4]) <= number(was[0][at][4])
+  }
+
+  for row in now[1] {
+    expect was[1].any(other => other[..2] == row[..2] and number(row[2]) <= number(other[2]))
+  }
+}
+
+test "cancelling one more activity harms nothing else" (seed: Int) with scenarios {
+  var rng = random.new(seed)
+  file = draw_mission(edit rng)
+  with_timeline(file, windows => {
+    (day, model, refusals) = draw_day(file, read_waits(windows), rng.below(2) == 0, edit rng)
+    if not refusals.is_empty() { return }
+
+    before = run_forecast(day)
+    for name, line in model.lines {
+      if line.state == "waiting" or line.state == "missed" {
+        check_no_worse(before, run_forecast(day.cancelling(name)))
+      }
     }
   })
 }
