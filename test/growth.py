@@ -72,6 +72,16 @@ def forecast_seconds(timeline):
     return cpu_seconds(timeline, ["--progress", "late.json"], exit_code=4)
 
 
+def cancelled_seconds(timeline):
+    """The first activity ends past the horizon, and all but the last of the others are cancelled."""
+    first, *between, _ = timeline["activities"]
+    entries = [dict(name=first["name"], duration=timeline["horizon"] + 1)]
+    entries += [dict(name=each["name"], cancelled=True) for each in between]
+    with open("cancelled.json", "w") as file:
+        json.dump(dict(now=0, activities=entries), file)
+    return cpu_seconds(timeline, ["--progress", "cancelled.json"], exit_code=4)
+
+
 def draw_jobs(rng, equipment):
     """What each kind of activity uses, and the series, if any, in which each has to follow the last."""
     jobs = []
@@ -122,6 +132,7 @@ for seed in range(12):
 
 for shape in (line_of_contacts, around_one_contact, line_of_tasks):
     check_growth(f"a forecast of {shape.__name__}", shape, forecast_seconds)
+    check_growth(f"cancelling {shape.__name__}", shape, cancelled_seconds)
 
 movable, contact = (cpu_seconds(with_idle_watts(fixed)) for fixed in (False, True))
 assert contact < 6 * movable, f"{movable:.2f} s with one wait, but {contact:.2f} s with a contact's 3,000"

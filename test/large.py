@@ -171,6 +171,24 @@ def check_bad_day(timeline):
     assert [row[0] for row in trouble] == in_trouble
     assert all(row[3] == row[2] for row, activity in zip(rows, activities) if activity["fixed"])
     check_limits(activities, [(0, 0) if row[1] == "missed" else (int(row[3]), int(row[4])) for row in rows])
+    check_cancelling(timeline, now, entries, rows)
+
+
+def check_cancelling(timeline, now, entries, before):
+    """A tenth of what hasn't started is cancelled. `before` has the forecast's rows without that."""
+    entries = [dict(entry, cancelled="started" not in entry and rng.random() < 0.1) for entry in entries]
+    cancelled = {entry["name"] for entry in entries if entry["cancelled"]}
+    rows, trouble = forecast(timeline, now, entries, exit_code=4)
+    for row, was in zip(rows, before, strict=True):
+        if was[0] in cancelled:
+            assert row == [was[0], "cancelled", was[2]]
+        else:
+            assert row[1] == was[1] or (was[1], row[1]) == ("missed", "waiting")
+            assert int(row[3]) <= int(was[3]) and int(row[4]) <= int(was[4]) and row[-1] not in cancelled
+
+    assert not any(cancelled.intersection(row) for row in trouble)
+    spans = [(0, 0) if row[1] in ("missed", "cancelled") else (int(row[3]), int(row[4])) for row in rows]
+    check_limits(timeline["activities"], spans)
 
 
 timeline = make_timeline(3_000)
