@@ -155,11 +155,13 @@ pub proof fn is_no_later_than_forced(
   require at < forecast.size
 
   spec (activity, outlook) = (network.timeline.activities[at], forecast[at])
-  claim outlook.span.start <= timing[at].start
-  claim if activity.is_fixed {
-    outlook.span == activity.planned
+  claim if progress.statuses[at] is :cancelled {
+    // It has no times of its own, and whatever waits for it is planned later than it was.
+    clears_at(outlook) <= max(timing[at].end, activity.planned.start)
+  } else if activity.is_fixed {
+    outlook.span.start <= timing[at].start and outlook.span == activity.planned
   } else {
-    outlook.span.end <= timing[at].end
+    outlook.span.start <= timing[at].start and outlook.span.end <= timing[at].end
   }
 
   claim if outlook.state is :missed {
