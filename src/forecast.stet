@@ -1,6 +1,7 @@
 // When each activity will start and end, given what has really happened.
 import ./forecast_rules {
-  are_cleared_by, clears_at, follow_rules, follows_rules, is_forecast, one_clears_at,
+  are_cleared_by, blames_none_cancelled, clears_at, follow_rules, follows_rules, is_forecast,
+  one_clears_at,
 }
 import ./network { Network }
 import ./progress { Progress, Status, is_possible }
@@ -25,6 +26,7 @@ pub fn make_forecast(network: Network, progress: Progress) -> List<Outlook> {
   proved require progress.fits(network.timeline)
   claim never panics
   claim if succeeds { is_forecast(network, progress, result) }
+  claim if succeeds { blames_none_cancelled(result) }
 
   // It's only refused if no forecast follows the rules.
   claim every other: List<Outlook> {
@@ -34,6 +36,7 @@ pub fn make_forecast(network: Network, progress: Progress) -> List<Outlook> {
   var forecast = List<Outlook>()
   for at, activity in network.timeline.activities {
     invariant forecast.size == at and follow_rules(network, progress, forecast)
+    invariant blames_none_cancelled(forecast)
 
     // This is why `last_wait` needn't look through the waits of what it passes over.
     invariant are_held_until_cleared(forecast, progress.now)
@@ -65,6 +68,10 @@ fn next_outlook(
   claim if succeeds {
     follows_rules(result, activity, status, now, waits, earlier)
       and is_held_until_cleared(result, earlier, now)
+  }
+
+  claim if succeeds and result.held_by is some(wait) {
+    wait < earlier.size and earlier[wait].state is not :cancelled
   }
 
   claim every other: List<Outlook> {

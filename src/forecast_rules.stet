@@ -76,7 +76,14 @@ pub spec fn is_forecast(network: Network, progress: Progress, forecast: [Outlook
   forecast.size == network.waits.size and follow_rules(network, progress, forecast)
 }
 
-// When each activity has its equipment. A missed contact never does.
+// Nothing is held by a cancelled activity.
+pub spec fn blames_none_cancelled(forecast: [Outlook]) -> Bool {
+  every at, outlook in forecast {
+    if outlook.held_by is some(wait) { wait < at and forecast[wait].state is not :cancelled }
+  }
+}
+
+// When each activity has its equipment. A missed contact never does, and nor does an empty span.
 pub spec fn times_in_use(forecast: [Outlook]) -> [Span] {
   forecast.map(outlook => if outlook.state is :missed {
     Span { start: 0, end: 0 }

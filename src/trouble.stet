@@ -1,5 +1,6 @@
 // What goes wrong in a forecast, and where that comes from.
 import ./forecast { Outlook }
+import ./forecast_rules { blames_none_cancelled }
 import ./timeline { Minutes }
 
 pub table Kind | label: Str {
@@ -10,9 +11,20 @@ pub table Kind | label: Str {
 pub data Trouble { activity: Size, kind: Kind, minutes: Minutes, traced_to: Size }
 
 pub fn find(forecast: [Outlook], horizon: Minutes) -> List<Trouble> {
+  proved require blames_none_cancelled(forecast)
+
+  // **A cancelled activity is never trouble, and no trouble is traced to one.**
+  claim involve_none_cancelled(result, forecast)
+
   var found = List<Trouble>()
   var sources = List<Size>()  // For each activity, where following `held_by` stops.
   for activity, outlook in forecast {
+    invariant involve_none_cancelled(found, forecast)
+    invariant sources.size == activity and every at, source in sources {
+      source <= at
+        and (forecast[at].state is :cancelled or forecast[source].state is not :cancelled)
+    }
+
     traced_to = if outlook.held_by is some(wait) { sources[wait] } else { activity }
     sources.push(traced_to)
 
@@ -25,4 +37,12 @@ pub fn find(forecast: [Outlook], horizon: Minutes) -> List<Trouble> {
   }
 
   found
+}
+
+spec fn involve_none_cancelled(troubles: [Trouble], forecast: [Outlook]) -> Bool {
+  every trouble in troubles {
+    trouble.traced_to <= trouble.activity < forecast.size
+      and forecast[trouble.activity].state is not :cancelled
+      and forecast[trouble.traced_to].state is not :cancelled
+  }
 }
