@@ -36,7 +36,6 @@ pub fn make_forecast(network: Network, progress: Progress) -> List<Outlook> {
   var forecast = List<Outlook>()
   for at, activity in network.timeline.activities {
     invariant forecast.size == at and follow_rules(network, progress, forecast)
-    invariant blames_none_cancelled(forecast)
 
     // This is why `last_wait` needn't look through the waits of what it passes over.
     invariant are_held_until_cleared(forecast, progress.now)

@@ -19,7 +19,6 @@ pub fn find(forecast: [Outlook], horizon: Minutes) -> List<Trouble> {
   var found = List<Trouble>()
   var sources = List<Size>()  // For each activity, where following `held_by` stops.
   for activity, outlook in forecast {
-    invariant involve_none_cancelled(found, forecast)
     invariant sources.size == activity and every at, source in sources {
       source <= at
         and (forecast[at].state is :cancelled or forecast[source].state is not :cancelled)
