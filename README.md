@@ -107,11 +107,16 @@ For examples/orbit.json, that progress gives, in part:
 - `waiting`: it starts at the latest of its planned start, `now`, `not_before` and the ends of its waits.
 - `missed`: a contact that would start late by that rule. It keeps its planned times and uses no
   equipment. In every rule here, a wait for it stands for all of its own waits instead.
+- `cancelled`: its entry is like `{"name": "ranging", "cancelled": true}`. Anything that hasn't started
+  can be cancelled, even a contact whose time has passed. It never runs, uses no equipment and is never
+  trouble, and its row has only its planned start. Its `duration` and `not_before` are checked, but have
+  no effect. As with a missed contact, a wait for it stands for all of its own waits, so the others keep
+  their order. `"cancelled": false` is the same as leaving it out.
 
 Here "Can slip" is the latest end less the forecast end, and may be negative. Latest ends are worked back
-through the waits from the horizon and the contacts that aren't missed, with the forecast's durations.
-"Held by" names the wait that ends last, if that's later than the planned start, `now` and `not_before`.
-Between equals it's the one listed first.
+through the waits from the horizon and the contacts that aren't missed or cancelled, with the forecast's
+durations. "Held by" names the wait that ends last, if that's later than the planned start, `now` and
+`not_before`. Between equals it's the one listed first.
 
 The second table has each missed contact, with how late it would start, and each activity that ends
 past the horizon, with how far. "Traced to" is where following "Held by" stops. Neither quotes names.
@@ -119,10 +124,11 @@ past the horizon, with how far. "Traced to" is where following "Held by" stops. 
 Progress is refused if it's malformed or the forecast passes minute 2^63 - 1, and for an activity:
 - whose name is unknown or repeated;
 - that started or ended later than `now`, ended without starting, or ended no later than it started;
+- that's cancelled, and has `started` or `ended`;
 - that's a contact, and has a `duration`, a `not_before` or a time other than its planned one;
 - that has started, though one of its waits isn't done. Once that's done, the broken wait is history.
 
-A forecast of 100,000 activities takes about a second, however many contacts are missed. Nearly all of
+A forecast of 100,000 activities takes about a second, however much is missed or cancelled. Nearly all of
 that is choosing the waits, so with the 5,000 watts above it can take 11 seconds and 850 MB.
 
 ## What's proved
@@ -159,11 +165,15 @@ into the tables.
 
 **The forecast.**
 - Each state, start and end follows the rules above, and so does how late a missed contact would start.
-  Every contact keeps its planned times. Progress that has been read is only refused if no forecast
-  follows the rules, and working one out can't panic.
-- From `now` on, it asks no equipment for more units than it has, even when contacts are missed.
+  Every contact that isn't cancelled keeps its planned times. Progress that has been read is only refused
+  if no forecast follows the rules, and working one out can't panic.
+- From `now` on, it asks no equipment for more units than it has, even when contacts are missed or
+  activities are cancelled.
 - However the day goes on under those rules, and whichever contacts are given up, nothing starts sooner
   than forecast, no movable activity ends sooner, and no missed contact can start on time.
+- Between a forecast and one that cancels more, nothing else starts or ends later, no kept contact
+  becomes missed, and none is missed by more.
+- A cancelled activity is never trouble, nothing is held by one, and no trouble is traced to one.
 - The latest ends behind "Can slip" are worked back as described above, and can't overflow.
 - With nothing reported at minute 0, everything is waiting at its planned times, and can slip just as
   far as the report says.
@@ -183,8 +193,10 @@ The search's own answer is checked for safety too, though it's proved always to 
 - The totals, the list of users in an overload's message, the printing and the exit codes.
   src/whole_report.tests reads every cell back and compares it with a slow model, and test/large.py
   reads back reports of up to 100,000 activities.
-- In a forecast, "Held by", the table of trouble, and which activities a refusal names.
+- In a forecast, the rest of "Held by" and the table of trouble, and which activities a refusal names.
   src/whole_forecast.tests compares every printed cell with a slow model.
+- That cancelling one more activity never turns a forecast into a refusal.
+- That progress which cancels nothing prints what it did before activities could be cancelled.
 - That each list of names reads back in just one way.
 - That the Python is told the right equipment, and makes each activity wait for just its earlier users.
 - Which of the waits that a cutoff allows are chosen, and which a movable activity gets.
