@@ -132,54 +132,59 @@ A forecast of 100,000 activities takes about a second, however much is missed or
 that is choosing the waits, so with the 5,000 watts above it can take 11 seconds and 850 MB.
 
 ## What's proved
-The proofs start from the timeline and the progress as they were read, and stop at the values that go
-into the tables.
+Reading a timeline or its progress can't panic, whatever is in the file. The rest of reading them, such
+as which files are refused as invalid, is only tested. So is printing the answers, including the
+subtraction that gives "Can slip".
+
+A timing is *allowed* if it obeys the waits, ends by the horizon, moves no contact and cuts nothing short.
+The rules below are about the waits that were chosen, and other waits might do better. For example, a
+contact can be missed while a unit that it wasn't given stands idle.
 
 **The waits.**
-- Every workable timeline gets waits. The search ends and doesn't panic, memory permitting. If it
+- Every workable timeline gets waits. The search for them ends and doesn't panic, memory permitting. If it
   refuses a timeline, the equipment that it names really is overloaded at that minute.
-- Any timing that obeys them stays within every equipment limit, even if activities run long.
+- Any timing that obeys the waits stays within every equipment limit, even if activities run long.
 - The original timeline is allowed, every `after` is kept, and the waits never form a circle.
-- Every unit is on one thread, each activity is on as many units as it uses, and each user of a unit
-  waits for the one before it, directly or through others.
+- Every unit has one list of users, and each activity is listed for as many units as it uses. Each user
+  of a unit waits for the one before it, directly or through others.
 - Apart from its `after`, a contact is never given a wait for a movable activity that ends later than
-  its cutoff, as worked out from those threads. Its `after`, or a contact that it waits for, can still
+  its cutoff, as worked out from those lists. Its `after`, or a contact that it waits for, can still
   make it follow one.
 
 **Windows and delays.**
-- The earliest starts together are an allowed timing, and so are the latest. Fixed contacts keep their
-  times in both, and no allowed timing starts anything outside them.
-- The timing after a delay obeys the waits, moves no fixed contact and moves nothing further than it
-  has to. A delay is only refused if there's no such timing.
-- The figures in "moves 2 others, 40 min in all" are those of an allowed timing with that delay, and
-  no such timing has lower ones.
+- The earliest starts together are an allowed timing, and so are the latest. No allowed timing starts
+  anything outside them.
+- The timing after a delay is allowed, starts nothing before its planned start and moves nothing further
+  than it has to. A delay is only said not to fit if there's no such timing.
+- The figures in "moves 2 others, 40 min in all" are those of such a timing, and none has lower ones.
 - The contact in "would miss" is the late activity or has to follow it, and can't be on time if the
   waits are obeyed. "Would pass the horizon" means that obeying them always ends something past it.
 
 **The comparison.**
 - Each new wait is an `after`, or is for an earlier user of the same equipment. So it's one of the
   old module's, if that does what SPEC.md says.
-- Wherever the new waits follow from the old, a delay that fitted still fits, nothing starts later
-  after it, neither figure is higher, and no window is narrower.
+- If all the new waits follow from the old, as each comparison checks, no window is narrower. A delay that
+  fitted with the old waits still fits, and moves nothing further than it did.
 - The old waits are just those that the Python returned, along with each `after`.
 
 **The forecast.**
 - Each state, start and end follows the rules above, and so does how late a missed contact would start.
-  Every contact that isn't cancelled keeps its planned times. Progress that has been read is only refused
-  if no forecast follows the rules, and working one out can't panic.
-- From `now` on, it asks no equipment for more units than it has, even when contacts are missed or
+  Every contact that isn't cancelled keeps its planned times.
+- Working out those times can't panic. Once the progress has been read as valid, it's only refused if no
+  forecast follows the rules.
+- From `now` on, a forecast asks no equipment for more units than it has, even when contacts are missed or
   activities are cancelled.
-- However the day goes on under those rules, and whichever contacts are given up, nothing starts sooner
-  than forecast, no movable activity ends sooner, and no missed contact can start on time.
-- Between a forecast and one that cancels more, nothing else starts or ends later, no kept contact
-  becomes missed, and none is missed by more.
-- A cancelled activity is never trouble, nothing is held by one, and no trouble is traced to one.
+- Nothing can start or end sooner than forecast, and no missed contact can be kept, even by giving up
+  other contacts. That assumes that, from `now` on, nothing runs short, nothing starts before its planned
+  start or `not_before`, and every wait is obeyed, even one passed on by what's cancelled or given up.
+- Cancelling more activities makes nothing else start or end later, loses no kept contact, and makes no
+  contact missed by more. That there's still a forecast, and not a refusal, is only tested.
+- A cancelled activity is never trouble, nothing is held by one, and no trouble is traced to one. That all
+  the real trouble is listed, and gives exit code 4, is only tested.
 - The latest ends behind "Can slip" are worked back as described above, and can't overflow.
 - With nothing reported at minute 0, everything is waiting at its planned times, and can slip just as
   far as the report says.
 - The old module isn't called.
-
-Reading a timeline or its progress can't panic either, whatever is in the file.
 
 ## What's checked on each run
 Nothing is proved about the Python. A run checks that its waits allow the original timeline and that
@@ -188,14 +193,13 @@ without that. The Python runs in a sandbox with no access to your files or the n
 
 The search's own answer is checked for safety too, though it's proved always to pass.
 
-## What's only tested
-- That the files and `--delay` are read as they were meant, and which sample delays are chosen.
+## What else is only tested
+- That `--delay` is read as it was meant, and which sample delays are chosen.
 - The totals, the list of users in an overload's message, the printing and the exit codes.
   src/whole_report.tests reads every cell back and compares it with a slow model, and test/large.py
   reads back reports of up to 100,000 activities.
-- In a forecast, the rest of "Held by" and the table of trouble, and which activities a refusal names.
+- In a forecast, that "Held by", "By" and "Traced to" are right, and which activities a refusal names.
   src/whole_forecast.tests compares every printed cell with a slow model.
-- That cancelling one more activity never turns a forecast into a refusal.
 - That progress which cancels nothing prints what it did before activities could be cancelled.
 - That each list of names reads back in just one way.
 - That the Python is told the right equipment, and makes each activity wait for just its earlier users.
