@@ -385,3 +385,91 @@ test "cancelled has to be true or false" with scenarios {
   message = `slip: --progress: "activities[0].cancelled": must be true or false`
   expect_run(antenna_and_heater, progress, CommandResult { exit_code: 1, stderr: "{message}\n" })
 }
+
+test "a contact after a cancelled activity doesn't wait for that one's equipment" with scenarios {
+  timeline = `
+    {"horizon": 120, "equipment": {"heater": 1, "antenna": 1}, "activities": [
+      {"name": "bake", "start": 0, "duration": 30, "uses": {"heater": 1}},
+      {"name": "calibrate", "start": 30, "duration": 20, "uses": {"heater": 1}},
+      {"name": "pass", "start": 60, "duration": 20, "uses": {"antenna": 1},
+       "after": ["calibrate"], "fixed": true}
+    ]}
+    `
+  progress = `
+    {"now": 10, "activities": [
+      {"name": "bake", "started": 0, "duration": 90},
+      {"name": "calibrate", "cancelled": true}
+    ]}
+    `
+  tables = `
+    Activity   State      Planned  Start  End  Can slip  Held by
+    bake       running          0      0   90        30
+    calibrate  cancelled       30
+    pass       waiting         60     60   80     fixed
+
+    Activity  Trouble  By  Traced to
+
+    `
+  expect_run(timeline, progress, CommandResult { stdout: tables })
+}
+
+test "each unit of a cancelled activity goes to its own next user" with scenarios {
+  timeline = `
+    {"horizon": 150, "equipment": {"heater": 1, "antenna": 1}, "activities": [
+      {"name": "bake", "start": 0, "duration": 30, "uses": {"heater": 1}},
+      {"name": "calibrate", "start": 30, "duration": 20, "uses": {"heater": 1, "antenna": 1}},
+      {"name": "pass", "start": 60, "duration": 20, "uses": {"antenna": 1}, "fixed": true},
+      {"name": "dry", "start": 80, "duration": 20, "uses": {"heater": 1, "antenna": 1}}
+    ]}
+    `
+  progress = `
+    {"now": 65, "activities": [
+      {"name": "bake", "started": 0, "duration": 110},
+      {"name": "calibrate", "cancelled": true},
+      {"name": "pass", "started": 60}
+    ]}
+    `
+  tables = `
+    Activity   State      Planned  Start  End  Can slip  Held by
+    bake       running          0      0  110        20
+    calibrate  cancelled       30
+    pass       running         60     60   80     fixed
+    dry        waiting         80    110  130        20  bake
+
+    Activity  Trouble  By  Traced to
+
+    `
+  expect_run(timeline, progress, CommandResult { stdout: tables })
+}
+
+test "an after is followed through cancelled activities, but their equipment isn't" with scenarios {
+  timeline = `
+    {"horizon": 120, "equipment": {"heater": 1}, "activities": [
+      {"name": "slew", "start": 0, "duration": 20},
+      {"name": "bake", "start": 0, "duration": 30, "uses": {"heater": 1}},
+      {"name": "calibrate", "start": 30, "duration": 20, "uses": {"heater": 1}, "after": ["slew"]},
+      {"name": "focus", "start": 50, "duration": 10, "after": ["calibrate"]},
+      {"name": "image", "start": 60, "duration": 20, "after": ["focus"]}
+    ]}
+    `
+  progress = `
+    {"now": 10, "activities": [
+      {"name": "slew", "started": 0, "duration": 70},
+      {"name": "bake", "started": 0, "duration": 90},
+      {"name": "calibrate", "cancelled": true},
+      {"name": "focus", "cancelled": true}
+    ]}
+    `
+  tables = `
+    Activity   State      Planned  Start  End  Can slip  Held by
+    slew       running          0      0   70        30
+    bake       running          0      0   90        30
+    calibrate  cancelled       30
+    focus      cancelled       50
+    image      waiting         60     70   90        30  slew
+
+    Activity  Trouble  By  Traced to
+
+    `
+  expect_run(timeline, progress, CommandResult { stdout: tables })
+}
