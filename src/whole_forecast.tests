@@ -5,7 +5,7 @@ import random
 import server/scenarios { CommandResult, run_command }
 import ./main
 import ./whole_report {
-  Entry, File, NamedWaits, Row, draw_file, number, read_tables, read_waits, use_at,
+  Entry, File, NamedWaits, Row, draw_file, number, read_tables, read_waits, split_list, use_at,
 }
 
 data Day is Json { now: Int, activities: List<News> }
@@ -23,12 +23,39 @@ data Line { entry: Entry, state: Text, start: Int, end: Int, held_by: Text?, lat
 
 fn Line.never_runs(self) -> Bool { @state == "missed" or @state == "cancelled" }
 
+// What the activity's `after` names, looking through any that are cancelled.
+fn after_left(file: File, cancelled: Set<Text>, name: Str) -> List<Text> {
+  entry = file.activities.first_where(each => each.name == name) else panic("not in the file")
+  entry.after.flat_map(other => {
+    if cancelled.has(other) { after_left(file, cancelled, other) } else { [other] }
+  })
+}
+
+// The waits in a forecast, from the tables of the timeline's own report. None is for a cancelled
+// activity.
+fn waits_left(file: File, report: [List<Row>], cancelled: Set<Text>) -> NamedWaits {
+  var waits = read_waits(report[0])
+  if cancelled.is_empty() { return waits }
+
+  for name, edit others in waits {
+    others.retain(other => not cancelled.has(other))
+    others.extend(after_left(file, cancelled, name))
+  }
+
+  for row in report[1] {
+    users = split_list(row[2], ">").filter(user => not cancelled.has(user))
+    for turn in 1..users.size { waits[users[turn]].add(users[turn - 1]) }
+  }
+
+  waits
+}
+
 // The lines so far, in the usual order.
 data Model { horizon: Int, waits: NamedWaits, lines: Map<Text, Line> = Map() }
 
 fn Model.has_wait(self, name: Str, other: Str) -> Bool {
   @waits[name].any(wait => {
-    if @lines[wait].never_runs() { @has_wait(wait, other) } else { wait == other }
+    if @lines[wait].state == "missed" { @has_wait(wait, other) } else { wait == other }
   })
 }
 
@@ -153,17 +180,20 @@ fn draw_news(file: File, entry: Entry, now: Int, has_started: Bool, edit rng: ra
 // A day, its model, and each message that could refuse it. Now and then something starts too soon.
 fn draw_day(
   file: File,
-  waits: NamedWaits,
+  report: [List<Row>],
   may_cancel: Bool,
   edit rng: random.Rng,
 ) -> (Day, Model, List<Text>) {
   now = draw_minute(file, (file.horizon + 5) / (1 + rng.below(4)), edit rng)
+  names = file.activities.map(entry => entry.name)
+  cancelled = Set.of(names.filter(_ => may_cancel and rng.below(4) == 0))
+  waits = waits_left(file, report, cancelled)
   var day = Day { now, activities: [] }, model = Model { horizon: file.horizon, waits }
   var refusals = List<Text>()
   for entry in file.in_order() {
     undone = model.waits_of(entry.name).filter(line => line.state != "done")
     has_started = if undone.is_empty() { rng.below(4) > 0 } else { rng.below(60) == 0 }
-    is_cancelled = may_cancel and rng.below(4) == 0
+    is_cancelled = cancelled.has(entry.name)
     var news = draw_news(file, entry, now, has_started and not is_cancelled, edit rng)
     if is_cancelled or rng.below(8) == 0 { news.cancelled = is_cancelled }
     if news != (News { name: entry.name }) or rng.below(2) == 0 { day.activities.push(news) }
@@ -187,10 +217,10 @@ fn draw_mission(edit rng: random.Rng) -> File {
   file
 }
 
-// Gives `scene` the first table of the timeline's own report.
-fn with_timeline(file: File, scene: fn([Row])) {
+// Gives `scene` the tables of the timeline's own report.
+fn with_timeline(file: File, scene: fn([List<Row>])) {
   scenarios.run(main.main, autostart: false, files: [("timeline.json", json.encode(file))], () => {
-    scene(read_tables(run_command("timeline.json --no-compare").stdout)[0])
+    scene(read_tables(run_command("timeline.json --no-compare").stdout))
   })
 }
 
@@ -214,9 +244,9 @@ fn check_limits(file: File, now: Int, rows: [Row]) {
 test "every cell of a forecast is what the model says" (seed: Int) with scenarios {
   var rng = random.new(seed)
   file = draw_mission(edit rng)
-  with_timeline(file, windows => {
+  with_timeline(file, report => {
     for round in 0..10 {
-      (day, model, refusals) = draw_day(file, read_waits(windows), may_cancel: round >= 5, edit rng)
+      (day, model, refusals) = draw_day(file, report, may_cancel: round >= 5, edit rng)
       run = run_forecast(day)
       if not refusals.is_empty() {
         expect (run.exit_code, run.stdout) == (1, "")
@@ -261,8 +291,8 @@ fn check_no_worse(before: CommandResult, after: CommandResult) {
 test "cancelling one more activity harms nothing else" (seed: Int) with scenarios {
   var rng = random.new(seed)
   file = draw_mission(edit rng)
-  with_timeline(file, windows => {
-    (day, model, refusals) = draw_day(file, read_waits(windows), rng.below(2) == 0, edit rng)
+  with_timeline(file, report => {
+    (day, model, refusals) = draw_day(file, report, rng.below(2) == 0, edit rng)
     if not refusals.is_empty() { return }
 
     before = run_forecast(day)
@@ -277,13 +307,13 @@ test "cancelling one more activity harms nothing else" (seed: Int) with scenario
 test "with nothing reported at minute 0, the forecast is the report's" (seed: Int) with scenarios {
   var rng = random.new(seed)
   file = draw_mission(edit rng)
-  with_timeline(file, windows => {
+  with_timeline(file, report => {
     run = run_forecast(Day { now: 0, activities: [] })
     [forecast, []] = read_tables(run.stdout) else panic("there's trouble")
-    expect (run.exit_code, forecast.size) == (0, windows.size)
+    expect (run.exit_code, forecast.size) == (0, report[0].size)
     for at, entry in file.in_order() {
       start = "{entry.start}"
-      expected: Row = [entry.name, "waiting", start, start, "{entry.end()}", windows[at][4]]
+      expected: Row = [entry.name, "waiting", start, start, "{entry.end()}", report[0][at][4]]
       expect forecast[at] == expected
     }
   })

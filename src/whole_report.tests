@@ -126,7 +126,7 @@ fn follows(waits: NamedWaits, name: Str, earlier: Str) -> Bool {
 
 pub type Row = List<Text>
 
-fn split_list(cell: Str, separator: Str) -> List<Text> {
+pub fn split_list(cell: Str, separator: Str) -> List<Text> {
   cell.split_text(separator).map(item => "{item.trim()}").filter(item => not item.is_empty())
 }
 
