@@ -1,12 +1,7 @@
 # Notes
 
 ## Open questions
-- **Should what waited for a cancelled activity still wait for all that it waited for?** The ticket only
-  says that nothing waits for the cancelled one. Dropping its waits as well would break rule 9: if A, B
-  and C take turns on one antenna and B is cancelled, C could start while A still has it. So a wait for
-  it stands for all of its own waits, as with a missed contact, and the others keep their order. That
-  includes its `after`, which may be all that keeps two users of a unit apart. The cost is that C can be
-  held by A, or refused for starting before A is done, even where they share no equipment.
+None.
 
 ## Rules that must always hold
 1. However we shift things, as long as we obey the waits, no equipment is asked for more units than
@@ -56,8 +51,10 @@
 - With `--progress`, both files are read before either is judged, so exit code 2 comes before 1.
 - If a started activity has several waits that aren't done, the refusal names the one that ends last.
 - In a forecast, what a kept contact waits for has until that contact's start, however late things run
-  after the contact.
+  after the contact. Once anything is cancelled, the next user of one of its units can leave it less,
+  since the wait for a unit's nearest earlier user is kept even where it follows from the others.
 - An activity that's done is still trouble if it ended past the horizon.
-- A missed contact or a cancelled activity is passed over even by an activity whose `after` names it.
+- A missed contact is passed over even by an activity whose `after` names it.
 - A cancelled activity's planned start holds nothing up, so what waited for it may have started sooner.
-- With thousands of units, a forecast may take as long as choosing the waits does.
+- Nothing moves to a different unit because cancelling has freed it.
+- Equipment that's counted in very fine units may be slow, in a forecast too.

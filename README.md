@@ -110,8 +110,13 @@ For examples/orbit.json, that progress gives, in part:
 - `cancelled`: its entry is like `{"name": "ranging", "cancelled": true}`. Anything that hasn't started
   can be cancelled, even a contact whose time has passed. It never runs, uses no equipment and is never
   trouble, and its row has only its planned start. Its `duration` and `not_before` are checked, but have
-  no effect. As with a missed contact, a wait for it stands for all of its own waits, so the others keep
-  their order. `"cancelled": false` is the same as leaving it out.
+  no effect. `"cancelled": false` is the same as leaving it out.
+
+Once anything is cancelled, an activity's waits, in every rule here, are just these:
+- its own waits that aren't cancelled;
+- for each of its units under "Used in turn by", the nearest earlier user that isn't cancelled;
+- where its `after` names a cancelled activity, whatever that one's `after` names, and so on through any
+  that are cancelled too.
 
 Here "Can slip" is the latest end less the forecast end, and may be negative. Latest ends are worked back
 through the waits from the horizon and the contacts that aren't missed or cancelled, with the forecast's

@@ -14,6 +14,7 @@ import ./network { Network }
 import ./old_module
 import ./plan { Plan }
 import ./progress_file
+import ./remaining_waits
 import ./report
 import ./threading
 import ./timeline { Timeline }
@@ -99,8 +100,8 @@ fn print_forecast(source: [u8], progress_source: [u8]) -> u8 {
     fail Failure { exit_code: 1, message: "--progress: {e.message}" }
   }
 
-  plan = choose_waits(timeline)
-  outlooks = forecast.make_forecast(plan.network, progress) catch refusal {
+  network = remaining_waits.find(choose_waits(timeline), progress)
+  outlooks = forecast.make_forecast(network, progress) catch refusal {
     fail Failure {
       exit_code: 1,
       message: "--progress: {report.refusal_message(timeline, refusal)}",
@@ -108,7 +109,7 @@ fn print_forecast(source: [u8], progress_source: [u8]) -> u8 {
   }
 
   troubles = trouble.find(outlooks, timeline.horizon)
-  print(report.forecast_tables(plan.network, outlooks, troubles))
+  print(report.forecast_tables(network, outlooks, troubles))
   if troubles.is_empty() { 0 } else { 4 }
 }
 

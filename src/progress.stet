@@ -10,6 +10,10 @@ pub type Status =
 // There's a status for each of the timeline's activities, in the same order.
 pub data Progress { now: Minutes, statuses: List<Status> }
 
+pub fn Progress.cancels(self, at: Size) -> Bool { @statuses.get(at) is some(:cancelled) }
+
+pub fn Progress.cancels_any(self) -> Bool { @statuses.any(status => status is :cancelled) }
+
 // The status of an activity that the progress doesn't list.
 pub fn unreported(activity: Activity) -> Status {
   proved require activity.planned.start < activity.planned.end
