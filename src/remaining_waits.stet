@@ -1,26 +1,102 @@
 // The waits that a forecast goes by, which are the plan's unless something is cancelled.
-import ./network { Network }
-import ./plan { Plan }
+import ./network { Network, fit, original_is_allowed, precedes }
+import ./plan { Plan, Thread, is_rising, users_are_in_order }
 import ./progress { Progress }
+
+pub spec fn are_remaining(plan: Plan, progress: Progress, network: Network) -> Bool {
+  identical(network.timeline, plan.network.timeline)
+    and if progress.cancels_any() {
+      every at, others in network.waits {
+        every other: Size { others.has(other) == remains(plan, progress, at, other) }
+      }
+    } else {
+      network.waits == plan.network.waits
+    }
+}
+
+// Whether the activity at `at` waits for `other`, once something is cancelled.
+spec fn remains(plan: Plan, progress: Progress, at: Size, other: Size) -> Bool {
+  at < plan.network.waits.size
+    and (plan.network.timeline.activities[at].after.has(other)
+      or (plan.network.waits[at].has(other)
+        and not progress.cancels(at)
+        and not progress.cancels(other))
+      or any of_kind in plan.threads { one_hands_over(of_kind, progress, other, at) })
+}
+
+spec fn one_hands_over(threads: [Thread], progress: Progress, giver: Size, taker: Size) -> Bool {
+  any thread in threads { hands_over(thread.activities, progress, giver, taker) }
+}
+
+// Both use the unit and aren't cancelled, but each of its users between them is.
+spec fn hands_over(users: [Size], progress: Progress, giver: Size, taker: Size) -> Bool {
+  giver < taker
+    and users.has(giver)
+    and users.has(taker)
+    and not progress.cancels(giver)
+    and not progress.cancels(taker)
+    and every user in users {
+      if giver < user < taker { progress.cancels(user) }
+    }
+}
 
 // Each `after` stays, even one for a cancelled activity, and those are the only waits that such an
 // activity keeps. The forecast looks through it to them, which is far cheaper than giving a copy of
 // them to each activity that's after it.
 pub fn find(plan: Plan, progress: Progress) -> Network {
-  proved require progress.fits(plan.network.timeline)
+  claim never panics
+  claim are_remaining(plan, progress, result)
 
   if not progress.cancels_any() { return plan.network }
 
   var kept = List<Set<Size>>()
   for at, others in plan.network.waits {
+    invariant kept.size == at and every done, own in kept {
+      every other: Size {
+        own.has(other)
+          == (plan.network.waits[done].has(other)
+            and not progress.cancels(done)
+            and not progress.cancels(other))
+      }
+    }
+
     kept.push(
       Set.of(others.filter(other => not progress.cancels(at) and not progress.cancels(other)))
     )
   }
 
-  for of_kind in plan.threads {
-    for thread in of_kind { add_handovers(edit kept, thread.activities, progress) }
+  spec own = kept
+  for kind, of_kind in plan.threads {
+    invariant kept.size == own.size and every at, others in kept {
+      every other: Size {
+        others.has(other)
+          == (own[at].has(other)
+            or any each in plan.threads[..kind] { one_hands_over(each, progress, other, at) })
+      }
+    }
+
+    spec before = kept
+    for done, thread in of_kind {
+      invariant kept.size == before.size and every at, others in kept {
+        every other: Size {
+          others.has(other)
+            == (before[at].has(other) or one_hands_over(of_kind[..done], progress, other, at))
+        }
+      }
+
+      proof users_are_in_order(plan.network, thread.activities)
+      add_handovers(edit kept, thread.activities, progress)
+    }
   }
+
+  prove every at, others in kept {
+    every other in others { precedes(plan.network.waits, other, at) and other < at }
+  } by {
+    remaining_is_planned(plan, progress, at, other)
+  }
+
+  proof original_is_allowed(plan.network)
+  prove fit(plan.network.timeline, kept.map(others => others.keys()))
 
   Network.checked(plan.network.timeline, kept.map(others => others.keys()))
     else panic("a unit's users are out of order")
@@ -28,10 +104,47 @@ pub fn find(plan: Plan, progress: Progress) -> Network {
 
 // Each user that isn't cancelled waits for the nearest earlier one that isn't.
 fn add_handovers(edit waits: [Set<Size>], users: [Size], progress: Progress) {
+  proved require is_rising(users) and every user in users { user < waits.size }
+  claim never panics
+  claim every at, others in waits {
+    every other: Size {
+      others.has(other) == ((old waits)[at].has(other) or hands_over(users, progress, other, at))
+    }
+  }
+
   var last: Size? = none
-  for user in users {
+  for done, user in users {
+    invariant if last is some(giver) { users[..done].has(giver) and not progress.cancels(giver) }
+    invariant every each in users[..done] {
+      progress.cancels(each) or (last is some(giver) and each <= giver)
+    }
+
+    invariant every at, others in waits {
+      every other: Size {
+        others.has(other)
+          == ((old waits)[at].has(other)
+            or (users[..done].has(at) and hands_over(users, progress, other, at)))
+      }
+    }
+
     if progress.cancels(user) { continue }
     if last is some(giver) { waits[user].add(giver) }
     last = user
+  }
+}
+
+// No wait is new: each follows from the plan's.
+proof fn remaining_is_planned(plan: Plan, progress: Progress, at: Size, other: Size) {
+  require remains(plan, progress, at, other)
+  claim other < at and precedes(plan.network.waits, other, at)
+
+  prove every of_kind in plan.threads {
+    every thread in of_kind {
+      if hands_over(thread.activities, progress, other, at) {
+        precedes(plan.network.waits, other, at)
+      }
+    }
+  } by {
+    users_are_in_order(plan.network, thread.activities)
   }
 }

@@ -2,7 +2,7 @@
 // thread is running, so those that are running have been given at most all the threads' units.
 part of plan
 
-spec fn is_rising(activities: [Size]) -> Bool {
+pub spec fn is_rising(activities: [Size]) -> Bool {
   every later in 0..activities.size {
     every earlier in 0..later { activities[earlier] < activities[later] }
   }
@@ -172,5 +172,25 @@ proof fn still_a_line(waits: Waits, more: Waits, activities: [Size]) {
     awaits(more, activities[step], activities[step - 1])
   } by {
     still_awaits(waits, more, activities[step], activities[step - 1])
+  }
+}
+
+// Any two users of a unit keep their order, and not just those that are next to each other.
+pub proof fn users_are_in_order(network: Network, users: [Size]) {
+  require is_line(network.waits, users)
+  claim is_rising(users)
+  claim every later in users {
+    every earlier in users {
+      if earlier < later { precedes(network.waits, earlier, later) }
+    }
+  }
+
+  prove every step in 1..users.size { precedes(network.waits, users[step - 1], users[step]) } by {
+    awaited_precedes(network.waits, users[step], users[step - 1])
+  }
+
+  prove is_rising(users)
+  prove every later in 0..users.size {
+    every earlier in 0..later { precedes(network.waits, users[earlier], users[later]) }
   }
 }
