@@ -1,8 +1,9 @@
 // The rules of a forecast, as claims state them, and what follows from them.
 import ./forecast { Outlook }
 import ./network { Network, obeys }
-import ./plan { Plan, units_in_use }
+import ./plan { Plan, is_unshared, units_in_use, unshared_threads_keep_limit }
 import ./progress { Progress, Status }
+import ./remaining_waits { are_remaining, turns_are_kept }
 import ./timeline { Activity, Minutes, Span }
 
 // When an activity stops holding up those that wait for it. A missed contact takes no time, so it
@@ -96,13 +97,14 @@ pub spec fn times_in_use(forecast: [Outlook]) -> [Span] {
 pub proof fn stays_within_limits(
   plan: Plan,
   progress: Progress,
+  network: Network,
   forecast: [Outlook],
   kind: Size,
   minute: Minutes,
 ) {
   spec timeline = plan.network.timeline
 
-  require is_forecast(plan.network, progress, forecast)
+  require are_remaining(plan, progress, network), is_forecast(network, progress, forecast)
   require kind < timeline.equipment.size, minute >= progress.now
 
   claim units_in_use(timeline.activities, kind, times_in_use(forecast), minute)
@@ -110,7 +112,21 @@ pub proof fn stays_within_limits(
 
   // The past may have broken the waits, but what's left of the day obeys them.
   rest = forecast.map(outlook => part_from(outlook, progress.now))
-  prove obeys(plan.network.waits, rest)
+  prove obeys(network.waits, rest)
+  prove every thread in plan.threads[kind] {
+    every later in thread.activities {
+      every earlier in thread.activities {
+        if earlier < later and not progress.cancels(earlier) and not progress.cancels(later) {
+          rest[earlier].end <= rest[later].start
+        }
+      }
+    }
+  } by {
+    turns_are_kept(plan, progress, network, thread, earlier, later)
+  }
+
+  prove every thread in plan.threads[kind] { is_unshared(thread, rest, minute) }
+  unshared_threads_keep_limit(plan.network, kind, plan.threads[kind], rest, minute)
   prove units_in_use(timeline.activities, kind, times_in_use(forecast), minute)
     == units_in_use(timeline.activities, kind, rest, minute)
 }

@@ -117,7 +117,9 @@ fn are_sound(network: Network, kind: Size, threads: [Thread]) -> Bool {
   var given = List.filled(network.waits.size, 0)
   for done, thread in threads {
     invariant every at, units in given { units == units_given(threads[..done], at) }
-    invariant spare
+    invariant every each in threads[..done] { is_line(network.waits, each.activities) }
+    invariant 0
+      <= spare
       == network.timeline.equipment[kind].units - threads[..done].sum(each => each.units)
 
     if thread.units > spare or not is_in_order(network, thread.activities) { return false }
@@ -154,15 +156,12 @@ fn give(edit given: [Int], thread: Thread) {
 
 fn is_in_order(network: Network, activities: [Size]) -> Bool {
   claim result == is_line(network.waits, activities)
-  claim if result {
-    is_chain(network.waits, activities) and is_rising(activities)
-  }
+  claim if result { is_rising(activities) }
 
   for step, at in activities {
     if at >= network.waits.size { return false }
     if step == 0 { continue }
     if not network.is_awaiting(at, activities[step - 1]) { return false }
-    proof awaited_precedes(network.waits, at, activities[step - 1])
   }
 
   true

@@ -148,3 +148,30 @@ proof fn remaining_is_planned(plan: Plan, progress: Progress, at: Size, other: S
     users_are_in_order(plan.network, thread.activities)
   }
 }
+
+// The users of a unit that aren't cancelled still take it in turn.
+pub proof fn turns_are_kept(
+  plan: Plan,
+  progress: Progress,
+  network: Network,
+  thread: Thread,
+  earlier: Size,
+  later: Size,
+) {
+  require are_remaining(plan, progress, network),
+    any of_kind in plan.threads { of_kind.has(thread) }
+  require earlier < later, thread.activities.has(earlier), thread.activities.has(later)
+  require not progress.cancels(earlier), not progress.cancels(later)
+  claim precedes(network.waits, earlier, later)
+  decreases later - earlier
+
+  users_are_in_order(plan.network, thread.activities)
+  if thread.activities.first_where(user => earlier < user < later and not progress.cancels(user))
+      is some(between) {
+    turns_are_kept(plan, progress, network, thread, earlier, between)
+    turns_are_kept(plan, progress, network, thread, between, later)
+  } else if progress.cancels_any() {
+    prove hands_over(thread.activities, progress, earlier, later)
+    prove remains(plan, progress, later, earlier)
+  }
+}

@@ -8,10 +8,6 @@ pub spec fn is_rising(activities: [Size]) -> Bool {
   }
 }
 
-spec fn is_chain(waits: Waits, activities: [Size]) -> Bool {
-  every step in 1..activities.size { precedes(waits, activities[step - 1], activities[step]) }
-}
-
 // How many units the first `count` activities are using from these threads.
 spec fn given_and_running(threads: [Thread], timing: [Span], minute: Int, count: Size) -> Int {
   range_list(0, count)
@@ -24,43 +20,32 @@ spec fn running_on(thread: Thread, timing: [Span], minute: Int, count: Size) -> 
   })
 }
 
-proof fn one_runs_at_a_time(
-  waits: Waits,
-  thread: Thread,
-  timing: List<Span>,
-  minute: Int,
-  count: Size,
-) {
-  require obeys(waits, timing), is_chain(waits, thread.activities)
-  claim running_on(thread, timing, minute, count) <= thread.units
-
-  chain = thread.activities
-
-  // The earlier of any two has ended before the later starts.
-  prove every later in 0..chain.size {
-    every earlier in 0..later {
-      not (is_running(timing, chain[earlier], minute) and is_running(timing, chain[later], minute))
+// No two of the thread's activities are running at that minute.
+pub spec fn is_unshared(thread: Thread, timing: [Span], minute: Int) -> Bool {
+  every later in thread.activities {
+    every earlier in thread.activities {
+      not (earlier < later
+        and is_running(timing, earlier, minute)
+        and is_running(timing, later, minute))
     }
   }
-
-  if count > 0 { one_runs_at_a_time(waits, thread, timing, minute, count - 1) }
 }
 
-proof fn threads_bound_use(
-  waits: Waits,
-  threads: [Thread],
-  timing: List<Span>,
-  minute: Int,
-  count: Size,
-) {
-  require obeys(waits, timing)
-  require every thread in threads { is_chain(waits, thread.activities) }
+proof fn one_runs_at_a_time(thread: Thread, timing: [Span], minute: Int, count: Size) {
+  require is_unshared(thread, timing, minute)
+  claim running_on(thread, timing, minute, count) <= thread.units
+
+  if count > 0 { one_runs_at_a_time(thread, timing, minute, count - 1) }
+}
+
+proof fn threads_bound_use(threads: [Thread], timing: [Span], minute: Int, count: Size) {
+  require every thread in threads { is_unshared(thread, timing, minute) }
   claim given_and_running(threads, timing, minute, count) <= threads.sum(thread => thread.units)
 
   if threads.last() is some(last) {
     rest = threads[..threads.size - 1]
-    threads_bound_use(waits, rest, timing, minute, count)
-    one_runs_at_a_time(waits, last, timing, minute, count)
+    threads_bound_use(rest, timing, minute, count)
+    one_runs_at_a_time(last, timing, minute, count)
 
     // Each thread's units are counted apart from the others'.
     prove given_and_running(threads, timing, minute, count)
@@ -68,30 +53,44 @@ proof fn threads_bound_use(
   }
 }
 
-proof fn threads_keep_limit(network: Network, kind: Size, threads: [Thread]) {
-  require kind < network.timeline.equipment.size
-  require threads.sum(thread => thread.units) <= network.timeline.equipment[kind].units
-  require every thread in threads { is_chain(network.waits, thread.activities) }
-  require every at, activity in network.timeline.activities {
-    units_given(threads, at) == (activity.uses.get(kind) else 0)
-  }
+pub proof fn unshared_threads_keep_limit(
+  network: Network,
+  kind: Size,
+  threads: [Thread],
+  timing: [Span],
+  minute: Int,
+) {
+  require serve(network.timeline, network.waits, kind, threads)
+  require every thread in threads { is_unshared(thread, timing, minute) }
 
+  spec activities = network.timeline.activities
+  claim units_in_use(activities, kind, timing, minute) <= network.timeline.equipment[kind].units
+
+  threads_bound_use(threads, timing, minute, activities.size)
+
+  // The activities use just what the threads give them.
+  prove units_in_use(activities, kind, timing, minute)
+    == given_and_running(threads, timing, minute, activities.size)
+}
+
+proof fn threads_keep_limit(network: Network, kind: Size, threads: [Thread]) {
+  require serve(network.timeline, network.waits, kind, threads)
   claim stays_within_limit(network, kind)
 
-  activities = network.timeline.activities
   prove every timing: List<Span> {
     every minute: Int {
       if obeys(network.waits, timing) {
-        units_in_use(activities, kind, timing, minute) <= network.timeline.equipment[kind].units
+        units_in_use(network.timeline.activities, kind, timing, minute)
+          <= network.timeline.equipment[kind].units
       }
     }
   } by {
     if obeys(network.waits, timing) {
-      threads_bound_use(network.waits, threads, timing, minute, activities.size)
+      prove every thread in threads { is_unshared(thread, timing, minute) } by {
+        users_are_in_order(network, thread.activities)
+      }
 
-      // The activities use just what the threads give them.
-      prove units_in_use(activities, kind, timing, minute)
-        == given_and_running(threads, timing, minute, activities.size)
+      unshared_threads_keep_limit(network, kind, threads, timing, minute)
     }
   }
 }
