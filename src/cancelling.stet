@@ -1,8 +1,10 @@
 // Cancelling an activity does no harm to the others.
 import ./forecast { Outlook }
-import ./forecast_rules { clears_at, is_forecast }
-import ./network { Network }
+import ./forecast_rules { clears_at, is_forecast, part_from }
+import ./network { Network, obeys, precedes }
+import ./plan { Plan }
 import ./progress { Progress }
+import ./remaining_waits { are_remaining, hands_over, remains, turns_are_kept }
 
 // `changed` is the same progress, but any number of the activities that haven't started are
 // cancelled.
@@ -17,15 +19,18 @@ pub spec fn only_cancels(progress: Progress, changed: Progress) -> Bool {
 
 // **Nothing else starts or ends later, and a contact is only missed if it already was.**
 pub proof fn harms_nothing(
-  network: Network,
+  plan: Plan,
   progress: Progress,
   changed: Progress,
+  network: Network,
+  loosened: Network,
   before: [Outlook],
   after: [Outlook],
   at: Size,
 ) {
   require only_cancels(progress, changed), at < before.size
-  require is_forecast(network, progress, before), is_forecast(network, changed, after)
+  require are_remaining(plan, progress, network), is_forecast(network, progress, before)
+  require are_remaining(plan, changed, loosened), is_forecast(loosened, changed, after)
 
   claim if changed.statuses[at] is not :cancelled {
     after[at].span.start <= before[at].span.start and after[at].span.end <= before[at].span.end
@@ -42,10 +47,46 @@ pub proof fn harms_nothing(
 
   decreases at
 
-  prove every wait in network.waits[at] {
+  rest = before.map(outlook => part_from(outlook, progress.now))
+  prove obeys(network.waits, rest)
+  prove every wait in loosened.waits[at] { rest[wait].end <= rest[at].start } by {
+    adds_no_wait(plan, progress, changed, network, loosened, at, wait)
+  }
+
+  prove every wait in loosened.waits[at] {
     clears_at(after[wait])
       <= max(clears_at(before[wait]), network.timeline.activities[at].planned.start)
   } by {
-    harms_nothing(network, progress, changed, before, after, wait)
+    harms_nothing(plan, progress, changed, network, loosened, before, after, wait)
   }
+}
+
+// Each wait that remains follows from those that there were before.
+proof fn adds_no_wait(
+  plan: Plan,
+  progress: Progress,
+  changed: Progress,
+  network: Network,
+  loosened: Network,
+  at: Size,
+  wait: Size,
+) {
+  require only_cancels(progress, changed), at < loosened.waits.size, loosened.waits[at].has(wait)
+  require are_remaining(plan, progress, network), are_remaining(plan, changed, loosened)
+  claim precedes(network.waits, wait, at)
+
+  prove every each: Size {
+    if progress.cancels(each) { changed.cancels(each) }
+  }
+
+  prove if progress.cancels_any() { changed.cancels_any() }
+  prove every of_kind in plan.threads {
+    every thread in of_kind {
+      if hands_over(thread.activities, changed, wait, at) { precedes(network.waits, wait, at) }
+    }
+  } by {
+    turns_are_kept(plan, progress, network, thread, wait, at)
+  }
+
+  prove if changed.cancels_any() { remains(plan, changed, at, wait) }
 }

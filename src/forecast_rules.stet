@@ -131,7 +131,7 @@ pub proof fn stays_within_limits(
     == units_in_use(timeline.activities, kind, rest, minute)
 }
 
-spec fn part_from(outlook: Outlook, now: Minutes) -> Span {
+pub spec fn part_from(outlook: Outlook, now: Minutes) -> Span {
   end = max(clears_at(outlook), now)
   Span { start: if outlook.state is :missed { end } else { max(outlook.span.start, now) }, end }
 }

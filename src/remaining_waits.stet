@@ -15,7 +15,7 @@ pub spec fn are_remaining(plan: Plan, progress: Progress, network: Network) -> B
 }
 
 // Whether the activity at `at` waits for `other`, once something is cancelled.
-spec fn remains(plan: Plan, progress: Progress, at: Size, other: Size) -> Bool {
+pub spec fn remains(plan: Plan, progress: Progress, at: Size, other: Size) -> Bool {
   at < plan.network.waits.size
     and (plan.network.timeline.activities[at].after.has(other)
       or (plan.network.waits[at].has(other)
@@ -29,7 +29,7 @@ spec fn one_hands_over(threads: [Thread], progress: Progress, giver: Size, taker
 }
 
 // Both use the unit and aren't cancelled, but each of its users between them is.
-spec fn hands_over(users: [Size], progress: Progress, giver: Size, taker: Size) -> Bool {
+pub spec fn hands_over(users: [Size], progress: Progress, giver: Size, taker: Size) -> Bool {
   giver < taker
     and users.has(giver)
     and users.has(taker)
