@@ -58,6 +58,17 @@ def around_one_contact(count):
     return dict(horizon=3, equipment={}, activities=before + [contact] + after)
 
 
+def ladder_of_contacts(count):
+    """Each contact is after the last two, and after a task that's after the last."""
+    activities = []
+    for number in range(0, count, 2):
+        contacts = [f"pass{earlier}" for earlier in (number - 2, number - 4) if earlier >= 0]
+        activities.append(dict(name=f"a{number}", start=number, duration=1, after=contacts[:1]))
+        activities.append(dict(
+            name=f"pass{number}", start=number + 1, duration=1, after=contacts + [f"a{number}"], fixed=True))
+    return dict(horizon=count, equipment={}, activities=activities)
+
+
 def line_of_tasks(count):
     """Each is held by the last, so all of the trouble is traced to the first."""
     activities = [dict(name=f"a{number}", start=number, duration=1, uses={"antenna": 1}) for number in range(count)]
@@ -80,6 +91,14 @@ def cancelled_seconds(timeline):
     with open("cancelled.json", "w") as file:
         json.dump(dict(now=0, activities=entries), file)
     return cpu_seconds(timeline, ["--progress", "cancelled.json"], exit_code=4)
+
+
+def cancelled_contacts_seconds(timeline):
+    """Every contact is cancelled, so each task that's after one is after all that it was."""
+    entries = [dict(name=each["name"], cancelled=True) for each in timeline["activities"] if each.get("fixed")]
+    with open("cancelled.json", "w") as file:
+        json.dump(dict(now=0, activities=entries), file)
+    return cpu_seconds(timeline, ["--progress", "cancelled.json"])
 
 
 def draw_jobs(rng, equipment):
@@ -133,6 +152,9 @@ for seed in range(12):
 for shape in (line_of_contacts, around_one_contact, line_of_tasks):
     check_growth(f"a forecast of {shape.__name__}", shape, forecast_seconds)
     check_growth(f"cancelling {shape.__name__}", shape, cancelled_seconds)
+
+for shape in (around_one_contact, ladder_of_contacts):
+    check_growth(f"cancelling the contacts in {shape.__name__}", shape, cancelled_contacts_seconds)
 
 movable, contact = (cpu_seconds(with_idle_watts(fixed)) for fixed in (False, True))
 assert contact < 6 * movable, f"{movable:.2f} s with one wait, but {contact:.2f} s with a contact's 3,000"
