@@ -1,7 +1,7 @@
 // These tests run the real main on a simulated machine.
 import glue
 import sim
-import server/scenarios { CommandResult, run_command }
+import server/scenarios { CommandResult, run_command, write_file }
 import ./network { Waits }
 import ./old_module { Booking, OldModule }
 
@@ -149,5 +149,25 @@ test "progress that's malformed, or outgrows the numbers, is refused" with scena
         exit_code: 1,
         stderr: "slip: --progress: \"warm-camera\" would end after minute {largest}\n",
       }
+  })
+}
+
+test "a second progress is refused, so it can't hide the first one's trouble" with scenarios {
+  with_tool(() => {
+    write_file("late.json", no_progress.replace("0", "71"))
+    write_file("fine.json", no_progress)
+    second = each("--progress fine.json", "--progress=late.json", "--progress -", "--progress x")
+    expect run_command("orbit.json --progress late.json {second}", input: no_progress)
+      == CommandResult { exit_code: 2, stderr: "slip: --progress was given twice (see --help)\n" }
+    expect run_command("orbit.json --no-compare --no-compare").exit_code == 0
+  })
+}
+
+test "the help says that - is only for input" with scenarios {
+  with_tool(() => {
+    help = run_command(each("--help", "-h"))
+    expect (help.exit_code, help.stderr) == (0, "")
+    expect help.stdout.contains("in place of the report (- for standard input)\n")
+    expect not help.stdout.contains("output")
   })
 }
