@@ -80,7 +80,8 @@ through its `after`.
 
 ## Forecasting the rest of the day
 `--progress FILE` prints a forecast in place of the report. The waits are those chosen for the timeline
-alone, and the old module isn't called. One of the two files may be `-`, and `--delay` can't be given.
+alone, and the old module isn't called. One of the two files may be `-`. `--progress` can only be given
+once, and not with `--delay`.
 
     {"now": 50, "activities": [
       {"name": "warm-camera", "started": 0, "ended": 42},

@@ -121,8 +121,20 @@ fn run(options: Options) -> u8 {
   0
 }
 
+// std/cli says that an option's `-` is for input or output, but no option here names an output.
+fn print_help(help: [LogLine]) {
+  for line in help {
+    Console.print(line.unquoted().replace("standard input or output", "standard input"))
+  }
+}
+
 fn main() -> u8 {
-  options = cli.read<Options>("slip") catch e { return cli.report(e) }
+  options = cli.read<Options>("slip", reject_repeats: true, prints_help: false) catch e {
+    if e.reason is not :help { return cli.report(e) }
+    print_help(e.help)
+    return 0
+  }
+
   run(options) catch failure {
     io.report(failure.exit_code, "slip: {system.unquoted_line(failure.message)}")
   }
