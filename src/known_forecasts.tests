@@ -473,3 +473,26 @@ test "an after is followed through cancelled activities, but their equipment isn
     `
   expect_run(timeline, progress, CommandResult { stdout: tables })
 }
+
+test "one unit more is a larger share, however many there are" with scenarios {
+  timeline = `
+    {"horizon": 200, "equipment": {"power": 2305843009213693954}, "activities": [
+      {"name": "warm", "start": 0, "duration": 10, "uses": {"power": 1152921504606846976}},
+      {"name": "lamp", "start": 0, "duration": 20, "uses": {"power": 1}},
+      {"name": "bake", "start": 0, "duration": 30, "uses": {"power": 1152921504606846977}},
+      {"name": "burn", "start": 30, "duration": 20, "uses": {"power": 1152921504606846977}}
+    ]}
+    `
+  progress = `{"now": 0, "activities": [{"name": "warm", "duration": 100}]}`
+  tables = `
+    Activity  State    Planned  Start  End  Can slip  Held by
+    warm      waiting        0      0  100       100
+    lamp      waiting        0      0   20       180
+    bake      waiting        0      0   30       150
+    burn      waiting       30     30   50       150
+
+    Activity  Trouble  By  Traced to
+
+    `
+  expect_run(timeline, progress, CommandResult { stdout: tables })
+}
