@@ -49,13 +49,13 @@ fn Model.cutoff(self) -> Int {
   enough_at.max() else 0
 }
 
-// The share of what's missing that a wait for `user` frees, in sixths.
+// The share of what's missing that a wait for `user` frees, in sixtieths.
 fn Model.share(self, waits: [Size], user: Size) -> Int {
   if @follows(waits, user) { return 0 }
   @next().uses.keys().sum(kind => {
     missing = @missing(kind, waits)
     held = @free_units(kind).count(last => last == user)
-    if missing == 0 { 0 } else { 6 * min(held, missing) / missing }
+    if missing == 0 { 0 } else { 60 * min(held, missing) / missing }
   })
 }
 
@@ -94,12 +94,13 @@ fn Model.add_next(edit self) {
   @waits.push(waits)
 }
 
-// Nothing uses more than three units of either kind, so every share is a whole number of sixths.
+// Nothing uses more than six units of either kind, so every share is a whole number of sixtieths.
 fn draw_timeline(edit rng: random.Rng) -> Timeline {
+  most = [3, 6][rng.below(2)]
   var activities = List<Activity>(), start = 0
   for _ in 0..24 {
     start += rng.below(3)
-    var activity = task(start, start + 1 + rng.below(8), [rng.below(4), rng.below(4)])
+    var activity = task(start, start + 1 + rng.below(8), [rng.below(most + 1), rng.below(most + 1)])
     activity.is_fixed = rng.below(4) == 0
     for at, other in activities {
       if other.planned.end <= start and rng.below(16) == 0 { activity.after.push(at) }
