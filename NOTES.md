@@ -24,6 +24,7 @@ None.
 13. Cancelling something never makes anything else later, and never loses a contact that would have
     been kept.
 14. Progress that cancels nothing gives the same answer as it did before activities could be cancelled.
+15. In choosing a wait, equal shares are always a tie, and unequal ones never are.
 
 ## Other rules
 - Activities are listed by planned start, and in the file's order where they start together.

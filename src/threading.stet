@@ -15,6 +15,7 @@ import ./plan {
   Plan, Thread, busy_units, busy_units_are_in_use, have_reasons, is_line, is_on, serve, serve_all,
   share_equipment, still_serve, units_given, units_in_use,
 }
+import ./share { Share }
 import ./timeline { Activity, Minutes, Timeline, Units }
 
 part proofs/threading, proofs/releases
@@ -427,7 +428,7 @@ fn most_useful_wait(
     every position, need in needs { no_wait_helps(activities, need, costless[position], cutoff) }
   }
 
-  var shares = Map<Size, F64>()
+  var shares = Map<Size, Share>()
   for position, need in needs {
     invariant every user, _ in shares {
       is_within(activities, user, cutoff) and any done, each in needs {
@@ -456,19 +457,39 @@ fn most_useful_wait(
       }
 
       if not activities[user].is_fixed and activities[user].planned.end > cutoff { continue }
-      shares.get_or_insert(user, 0.0) += F64(min(units, missing)) / F64(missing)
+      edit share = shares.get_or_insert(user, Share.zero())
+      share = share.plus(min(units, missing), missing)
     }
   }
 
-  shares.keys().min_by(user => {
-    (-shares[user], not activities[user].is_fixed, activities[user].planned.end, user)
-  })
+  var largest = Share.zero(), best: Size? = none
+  for user, share in shares {
+    invariant if best is some(other) { shares.has(other) }
+    invariant best is not none or every other, _ in shares { _rest.has(other) }
+
+    if best is some(rival) {
+      order = share.compare(largest)
+      if order < 0 or (order == 0 and tie_rank(activities, rival) < tie_rank(activities, user)) {
+        continue
+      }
+    }
+
+    largest = share
+    best = user
+  }
+
+  best
+}
+
+fn tie_rank(activities: [Activity], user: Size) -> (Bool, Minutes, Size) {
+  (not activities[user].is_fixed, activities[user].planned.end, user)
 }
 
 // The units that would become costless by waiting for each user.
 fn held_back(need: Need, costless: Need) -> Map<Size, Int> {
   proved require offered(need.offers) <= Int.max_value()
   claim never panics
+  claim every _, units in result { units >= 0 }
   claim every user: Size {
     result.has(user) == (is_offering(need, user) and not is_offering(costless, user))
   }
