@@ -323,3 +323,39 @@ test "shares that are equal are a tie, however they add up" with scenarios {
     `
   expect_report(timeline, "--delay bake=1", report)
 }
+
+test "a delay names the contact that it would miss, however large it is" with scenarios {
+  timeline = `
+    {"horizon": 120, "equipment": {"antenna": 1, "console": 1}, "activities": [
+      {"name": "ranging", "start": 0, "duration": 20, "uses": {"antenna": 1}},
+      {"name": "logs", "start": 10, "duration": 30, "uses": {"console": 1}},
+      {"name": "east-pass", "start": 60, "duration": 20, "uses": {"antenna": 1}, "fixed": true},
+      {"name": "west-pass", "start": 90, "duration": 10, "uses": {"antenna": 1}, "fixed": true}
+    ]}
+    `
+  report = `
+    Activity   Planned  Earliest  Latest  Can slip  Waits for
+    ranging          0         0      40        40
+    logs            10         0      90        80
+    east-pass       60        60      60     fixed  ranging
+    west-pass       90        90      90     fixed  east-pass
+
+    Equipment  Unit  Used in turn by
+    antenna    1     ranging > east-pass > west-pass
+    console    1     logs
+
+    In all    New waits  Old waits
+    Waits             2          3
+    Can slip        120        120
+
+    Starts late                   By  New waits               Old waits
+    ranging                      100  would miss east-pass    would miss east-pass
+    ranging                      101  would miss east-pass    would miss east-pass
+    ranging      9223372036854775807  would miss east-pass    would miss east-pass
+    west-pass                     21  would miss west-pass    would miss west-pass
+    logs                          81  would pass the horizon  would pass the horizon
+
+    `
+  delays = ["ranging=100", "ranging=101", "ranging={Int.max_value()}", "west-pass=21", "logs=81"]
+  expect_report(timeline, delays.map(delay => "--delay {delay}").join(" "), report)
+}
