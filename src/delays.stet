@@ -1,7 +1,7 @@
 // Sample delays, and how far they spread.
 import ./network { Network, precedes }
 import ./timeline { Minutes, Span, Timeline }
-import ./windows { Obstacle, is_no_later, runs_into }
+import ./windows { Obstacle, is_missed, is_no_later, runs_into }
 
 pub data Delay { activity: Size, minutes: Minutes }
 
@@ -61,6 +61,17 @@ pub spec fn is_stopped_by(network: Network, delay: Delay, obstacle: Obstacle) ->
         and (at == delay.activity or precedes(network.waits, delay.activity, at))
       :horizon => true
     }
+}
+
+spec fn delayed_starts(timeline: Timeline, delay: Delay) -> [Int] {
+  range_list(0, timeline.activities.size).map(at => {
+    timeline.activities[at].planned.start + if at == delay.activity { delay.minutes } else { 0 }
+  })
+}
+
+// The activity at `at` is a contact, and the delay would make it late.
+spec fn would_miss(network: Network, delay: Delay, at: Size) -> Bool {
+  is_missed(network, delayed_starts(network.timeline, delay), at)
 }
 
 // Starts one activity late, and pushes back whatever has to wait for it.
@@ -127,6 +138,12 @@ pub fn spread(network: Network, delay: Delay) -> Spread {
   }
 
   claim if fails Obstacle(obstacle) { is_stopped_by(network, delay, obstacle) }
+
+  // **A delay that would miss a contact always says so, and names the first that's listed.**
+  claim if fails :contact(named) { would_miss(network, delay, named) }
+  claim every at in 0..network.waits.size {
+    if would_miss(network, delay, at) { fails :contact(named) and named <= at }
+  }
 
   timing = timing_after(network, delay)
   var moved = 0, minutes: i128 = 0

@@ -78,8 +78,8 @@ fn old_waits(file: File) -> NamedWaits {
 }
 
 // Starts each activity at its floor, or once its waits are over, even if it's a contact.
-fn pushed(file: File, waits: NamedWaits, floor: fn(Entry) -> Int) -> Map<Text, Int> {
-  var starts = Map<Text, Int>(), ends = Map<Text, Int>()
+fn pushed(file: File, waits: NamedWaits, floor: fn(Entry) -> i128) -> Map<Text, i128> {
+  var starts = Map<Text, i128>(), ends = Map<Text, i128>()
   for entry in file.in_order() {
     start = max(floor(entry), waits[entry.name].map(other => ends[other]).max() else 0)
     starts[entry.name] = start
@@ -89,23 +89,21 @@ fn pushed(file: File, waits: NamedWaits, floor: fn(Entry) -> Int) -> Map<Text, I
   starts
 }
 
-// All that the report could truly say of a delay. One that fits has a single answer.
-fn outcomes(file: File, waits: NamedWaits, late: Str, minutes: Int) -> List<Text> {
+// What the report should say of a delay.
+fn outcome(file: File, waits: NamedWaits, late: Str, minutes: i128) -> Text {
   starts = pushed(file, waits, entry => entry.start + if entry.name == late { minutes } else { 0 })
-  moved = file.activities.filter(entry => starts[entry.name] > entry.start)
-  var obstacles = moved.filter(entry => entry.fixed).map(entry => "would miss {entry.name}")
+  moved = file.in_order().filter(entry => starts[entry.name] > entry.start)
+  if moved.first_where(entry => entry.fixed) is some(contact) { return "would miss {contact.name}" }
   if moved.any(entry => starts[entry.name] + entry.duration > file.horizon) {
-    obstacles.push("would pass the horizon")
+    return "would pass the horizon"
   }
-
-  if not obstacles.is_empty() { return obstacles }
 
   others = moved.filter(entry => entry.name != late)
   total = others.sum(entry => starts[entry.name] - entry.start)
   match others.size {
-    0 => ["moves nothing else"]
-    1 => ["moves 1 other, {total} min in all"]
-    else => ["moves {others.size} others, {total} min in all"]
+    0 => "moves nothing else"
+    1 => "moves 1 other, {total} min in all"
+    else => "moves {others.size} others, {total} min in all"
   }
 }
 
@@ -117,7 +115,7 @@ fn room_to_slip(file: File, waits: NamedWaits, late: Str) -> Int {
     starts[entry.name] - if entry.fixed { entry.start } else { file.horizon - entry.duration }
   })
 
-  too_long - (overshoots.max() else 0)
+  Int(too_long - (overshoots.max() else 0))
 }
 
 fn follows(waits: NamedWaits, name: Str, earlier: Str) -> Bool {
@@ -216,20 +214,27 @@ fn check_totals(file: File, waits: NamedWaits, rows: [Row], column: Size) {
     == file.activities.sum(each => room_to_slip(file, waits, each.name))
 }
 
-// Each activity is tried at the edge of its room under the old waits, and with two drawn delays.
+// Each activity is tried at the edge of its room under the old waits, with two drawn delays, and
+// with one that's as long as the day or as long as can be.
 fn draw_delays(file: File, edit rng: random.Rng) -> List<(Text, Int)> {
   frozen = old_waits(file)
   file.activities.flat_map(entry => {
     room = room_to_slip(file, frozen, entry.name)
-    lengths: List<Int> = [room, room + 1, rng.below(entry.duration * 3), rng.below(file.horizon)]
+    lengths: List<Int> = [
+      room,
+      room + 1,
+      rng.below(entry.duration * 3),
+      rng.below(file.horizon),
+      [file.horizon, Int.max_value()][rng.below(2)],
+    ]
     lengths.map(minutes => (entry.name, minutes))
   })
 }
 
 // The two figures in "moves 2 others, 40 min in all".
-fn figures(outcome: Str) -> List<Int> {
-  if outcome == "moves nothing else" { return [0, 0] }
-  outcome.words().filter_map(word => word.to_int())
+fn figures(cell: Str) -> List<Int> {
+  if cell == "moves nothing else" { return [0, 0] }
+  cell.words().filter_map(word => word.to_int())
 }
 
 fn is_no_worse(now: Str, before: Str) -> Bool {
@@ -256,8 +261,8 @@ test "every cell of the report is what the model says" (seed: Int) with scenario
 
     expect spreads.map(row => (row[0], number(row[1]))) == delays
     for row in spreads {
-      expect outcomes(file, waits, row[0], number(row[1])).has(row[2])
-      expect outcomes(file, frozen, row[0], number(row[1])).has(row[3])
+      expect row[2] == outcome(file, waits, row[0], number(row[1]))
+      expect row[3] == outcome(file, frozen, row[0], number(row[1]))
       expect is_no_worse(row[2], row[3])
     }
   })

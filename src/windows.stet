@@ -31,6 +31,29 @@ pub spec fn is_held_up(network: Network, floors: [Minutes], at: Size) -> Bool {
   }
 }
 
+// Its floor or its waits keep the activity at `at` from starting by this minute. These minutes are
+// exact, so they may pass the largest Int.
+spec fn starts_after(network: Network, floors: [Int], at: Size, minute: Int) -> Bool {
+  decreases at
+
+  activities = network.timeline.activities
+  at < floors.size
+    and at < activities.size
+    and (floors[at] > minute
+      or (activities[at].is_fixed and activities[at].planned.start > minute)
+      or any other in network.waits[at] {
+        other < at
+          and starts_after(network, floors, other, minute - activities[other].planned.duration())
+      })
+}
+
+// The activity at `at` is a contact that can't be on time.
+pub spec fn is_missed(network: Network, floors: [Int], at: Size) -> Bool {
+  at < network.waits.size
+    and network.timeline.activities[at].is_fixed
+    and starts_after(network, floors, at, network.timeline.activities[at].planned.start)
+}
+
 // Starts each activity as soon as its floor and its waits let it.
 pub fn soonest(network: Network, floors: [Minutes]) -> List<Span> {
   require floors.size == network.waits.size

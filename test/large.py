@@ -113,23 +113,23 @@ def old_waits(activities):
     ]
 
 
-def outcomes(timeline, waits, late, minutes):
-    """All that the report could truly say of a delay. One that fits has a single answer."""
-    obstacles, ends, moves = [], [], []
+def outcome(timeline, waits, late, minutes):
+    """What the report should say of a delay."""
+    ends, moves = [], []
     for at, activity in enumerate(timeline["activities"]):
         floor = activity["start"] + (minutes if at == late else 0)
         start = max([floor] + [ends[other] for other in waits[at]])
         ends.append(start + activity["duration"])
         if start > activity["start"] and activity["fixed"]:
-            obstacles.append(f"would miss {activity['name']}")
+            return f"would miss {activity['name']}"
         if start > activity["start"] and at != late:
             moves.append(start - activity["start"])
 
     if max(ends) > timeline["horizon"]:
-        obstacles.append("would pass the horizon")
-    if not obstacles and not moves:
-        return ["moves nothing else"]
-    return obstacles or [f"moves {len(moves):,} other{'s' * (len(moves) > 1)}, {sum(moves)} min in all"]
+        return "would pass the horizon"
+    if not moves:
+        return "moves nothing else"
+    return f"moves {len(moves):,} other{'s' * (len(moves) > 1)}, {sum(moves)} min in all"
 
 
 def check_delays(timeline, columns, rows):
@@ -138,7 +138,7 @@ def check_delays(timeline, columns, rows):
     for name, minutes, *cells in rows:
         assert int(minutes) == timeline["activities"][position(name)]["duration"]
         for waits, cell in zip(columns, cells, strict=True):
-            assert cell in outcomes(timeline, waits, position(name), int(minutes)), (name, cell)
+            assert cell == outcome(timeline, waits, position(name), int(minutes)), (name, cell)
 
 
 def forecast(timeline, now, entries, exit_code):
