@@ -25,6 +25,7 @@ None.
     been kept.
 14. Progress that cancels nothing gives the same answer as it did before activities could be cancelled.
 15. In choosing a wait, equal shares are always a tie, and unequal ones never are.
+16. A delay that would miss a contact always says so.
 
 ## Other rules
 - Activities are listed by planned start, and in the file's order where they start together.
@@ -40,7 +41,6 @@ None.
 - The table of units is printed for all equipment, however many units it has.
 - A sample delay, or a `--delay`, is one late start, tried by itself. Everything else starts as
   planned unless a wait pushes it.
-- A delay that runs into several things names just one of them.
 - The totals count each `after`, and every wait that the old module gives, even one that follows
   from its others.
 - The old module's "earlier users" are those that are planned to end by the activity's start.

@@ -35,7 +35,8 @@ The totals count every wait that the old module gives, so its 48 include waits t
 
 "Can slip" is the latest start less the planned one. Activities that wait for one another share that
 room. With no `--delay`, up to ten activities from across the timeline are each tried late by their
-own duration.
+own duration. A delay that doesn't fit names the first listed contact that it would miss, however large
+it is. "Would pass the horizon" is only for one that misses none.
 
 Under "Waits for" and "Used in turn by", a name that has a comma, a `>` or a double quote is printed in
 double quotes, with a backslash before each double quote and backslash in it. A unit that nothing uses

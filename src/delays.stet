@@ -1,7 +1,7 @@
 // Sample delays, and how far they spread.
 import ./network { Network, precedes }
 import ./timeline { Minutes, Span, Timeline }
-import ./windows { Obstacle, is_missed, is_no_later, runs_into }
+import ./windows { Floor, Obstacle, is_missed, is_no_later, runs_into }
 
 pub data Delay { activity: Size, minutes: Minutes }
 
@@ -63,9 +63,10 @@ pub spec fn is_stopped_by(network: Network, delay: Delay, obstacle: Obstacle) ->
     }
 }
 
-spec fn delayed_starts(timeline: Timeline, delay: Delay) -> [Int] {
+spec fn delayed_starts(timeline: Timeline, delay: Delay) -> [Floor] {
   range_list(0, timeline.activities.size).map(at => {
-    timeline.activities[at].planned.start + if at == delay.activity { delay.minutes } else { 0 }
+    Floor(timeline.activities[at].planned.start)
+      + if at == delay.activity { Floor(delay.minutes) } else { 0 }
   })
 }
 
@@ -90,9 +91,14 @@ pub fn timing_after(network: Network, delay: Delay) -> List<Span> {
 
   claim if fails Obstacle(obstacle) { is_stopped_by(network, delay, obstacle) }
 
-  var floors: List<Minutes> = network.timeline.activities.map(activity => activity.planned.start)
-  floors[delay.activity] =
-    floors[delay.activity].checked_add(delay.minutes) else fail Obstacle.horizon
+  claim if fails :contact(named) { would_miss(network, delay, named) }
+  claim every at in 0..network.waits.size {
+    if would_miss(network, delay, at) { fails :contact(named) and named <= at }
+  }
+
+  var floors = network.timeline.activities.map(activity => Floor(activity.planned.start))
+  floors[delay.activity] += Floor(delay.minutes)
+  prove floors == delayed_starts(network.timeline, delay)
   windows.soonest(network, floors)
 }
 

@@ -5,7 +5,10 @@ import ./timeline { Minutes, Span, Timeline }
 // What stops a timeline from slipping any further.
 pub type Obstacle = contact(Size) | horizon
 
-pub spec fn starts_from(timing: [Span], floors: [Minutes]) -> Bool {
+// The minute before which an activity can't start. A delay can put it past the largest Int.
+pub type Floor = u64
+
+pub spec fn starts_from(timing: [Span], floors: [Floor]) -> Bool {
   timing.size == floors.size and every at, floor in floors { floor <= timing[at].start }
 }
 
@@ -24,7 +27,7 @@ pub spec fn runs_into(timeline: Timeline, timing: [Span], obstacle: Obstacle) ->
 }
 
 // The activity at `at`, or one that it has to follow, has a floor that's past its planned start.
-pub spec fn is_held_up(network: Network, floors: [Minutes], at: Size) -> Bool {
+pub spec fn is_held_up(network: Network, floors: [Floor], at: Size) -> Bool {
   floors.size == network.waits.size and any source, floor in floors {
     floor > network.timeline.activities[source].planned.start
       and (source == at or precedes(network.waits, source, at))
@@ -33,7 +36,7 @@ pub spec fn is_held_up(network: Network, floors: [Minutes], at: Size) -> Bool {
 
 // Its floor or its waits keep the activity at `at` from starting by this minute. These minutes are
 // exact, so they may pass the largest Int.
-spec fn starts_after(network: Network, floors: [Int], at: Size, minute: Int) -> Bool {
+spec fn starts_after(network: Network, floors: [Floor], at: Size, minute: Int) -> Bool {
   decreases at
 
   activities = network.timeline.activities
@@ -48,14 +51,15 @@ spec fn starts_after(network: Network, floors: [Int], at: Size, minute: Int) -> 
 }
 
 // The activity at `at` is a contact that can't be on time.
-pub spec fn is_missed(network: Network, floors: [Int], at: Size) -> Bool {
+pub spec fn is_missed(network: Network, floors: [Floor], at: Size) -> Bool {
   at < network.waits.size
     and network.timeline.activities[at].is_fixed
     and starts_after(network, floors, at, network.timeline.activities[at].planned.start)
 }
 
-// Starts each activity as soon as its floor and its waits let it.
-pub fn soonest(network: Network, floors: [Minutes]) -> List<Span> {
+// Starts each activity as soon as its floor and its waits let it. If that misses any contacts, it
+// names the first, even if something has passed the horizon by then.
+pub fn soonest(network: Network, floors: [Floor]) -> List<Span> {
   require floors.size == network.waits.size
   claim if succeeds { network.allows(result) and starts_from(result, floors) }
 
@@ -81,49 +85,62 @@ pub fn soonest(network: Network, floors: [Minutes]) -> List<Span> {
       and is_held_up(network, floors, at)
   }
 
-  var timing = List<Span>()
-  for at, activity in network.timeline.activities {
-    invariant timing.size == at
-    invariant every done, span in timing {
-      floors[done] <= span.start
-        and span.end <= network.timeline.horizon
-        and span.duration() == network.timeline.activities[done].planned.duration()
-        and (not network.timeline.activities[done].is_fixed
-          or span == network.timeline.activities[done].planned)
-        and every other in network.waits[done] { timing[other].end <= span.start }
+  claim if fails :contact(named) { is_missed(network, floors, named) }
+  claim every at in 0..floors.size {
+    if is_missed(network, floors, at) { fails :contact(named) and named <= at }
+  }
+
+  activities = network.timeline.activities
+  var ends = List<i128>()
+  for at, activity in activities {
+    invariant ends.size == at
+    invariant every done, end in ends {
+      start = end - activities[done].planned.duration()
+      floors[done] <= start <= activities[done].planned.start + u64.max_value()
+        and (not activities[done].is_fixed or start == activities[done].planned.start)
+        and every other in network.waits[done] { ends[other] <= start }
     }
 
     invariant every other: List<Span> {
-      if network.could_run(other) and starts_from(other, floors) { is_no_later(timing, other) }
+      if network.could_run(other) and starts_from(other, floors) {
+        every done, end in ends {
+          end - activities[done].planned.duration() <= other[done].start
+        }
+      }
     }
 
-    invariant every done, span in timing {
-      span.start <= network.timeline.activities[done].planned.start
-        or is_held_up(network, floors, done)
+    invariant every done, end in ends {
+      end <= activities[done].planned.end or is_held_up(network, floors, done)
     }
 
-    var start = last_end(timing, network.waits[at], floors[at])
+    invariant every done, end in ends {
+      every minute: Int {
+        starts_after(network, floors, done, minute)
+          == (end - activities[done].planned.duration() > minute)
+      }
+    }
+
+    var start = last_end(ends, network.waits[at], floors[at])
     if activity.is_fixed {
       if start > activity.planned.start { fail Obstacle.contact(at) }
       start = activity.planned.start
     }
 
-    duration = activity.planned.duration()
-    if start > network.timeline.horizon - duration { fail Obstacle.horizon }
-    timing.push(Span { start, end: start + duration })
+    ends.push(start + activity.planned.duration())
   }
 
-  timing
+  if ends.any(end => end > network.timeline.horizon) { fail Obstacle.horizon }
+  List.filled_by(ends.size, at => activities[at].planned.ending_at(Minutes(ends[at])))
 }
 
 // When the last of `others` ends, or the floor if that's later.
-fn last_end(timing: [Span], others: [Size], floor: Minutes) -> Minutes {
-  proved require every other in others { other < timing.size }
-  claim floor <= result and every other in others { timing[other].end <= result }
-  claim result == floor or any other in others { timing[other].end == result }
+fn last_end(ends: [i128], others: [Size], floor: Floor) -> i128 {
+  proved require every other in others { other < ends.size }
+  claim floor <= result and every other in others { ends[other] <= result }
+  claim result == floor or any other in others { ends[other] == result }
 
-  var last = floor
-  for other in others { last = max(last, timing[other].end) }
+  var last: i128 = floor
+  for other in others { last = max(last, ends[other]) }
   last
 }
 
@@ -135,7 +152,7 @@ pub fn earliest(network: Network) -> List<Span> {
     if network.allows(other) { is_no_later(result, other) }
   }
 
-  soonest(network, List.filled(network.waits.size, Minutes(0))) catch _ {
+  soonest(network, List.filled(network.waits.size, Floor(0))) catch _ {
     panic("the original timeline is always allowed")
   }
 }

@@ -18,5 +18,9 @@ test "a floor pushes what waits, until it meets a contact or the horizon" {
   expect soonest(around_a_contact(), [26, 0, 0, 0, 0]) fails :contact(3)
   expect soonest(around_a_contact(), [0, 0, 0, 41, 0]) fails :contact(3)
   expect soonest(around_a_contact(), [0, 98, 0, 0, 0]) fails :horizon
-  expect soonest(around_a_contact(), [0, Int.max_value(), 0, 0, 0]) fails :horizon
+  expect soonest(around_a_contact(), [0, u64.max_value(), 0, 0, 0]) fails :horizon
+}
+
+test "a contact is named even if something that's listed before it passes the horizon" {
+  expect soonest(around_a_contact(), [each(26, 91, u64.max_value()), 98, 0, 0, 0]) fails :contact(3)
 }
