@@ -171,3 +171,18 @@ test "the help says that - is only for input" with scenarios {
     expect not help.stdout.contains("output")
   })
 }
+
+test "two names that differ by a space at the end are refused" with scenarios {
+  input = `
+    {"horizon": 120, "equipment": {"antenna": 2}, "activities": [
+      {"name": "ranging", "start": 0, "duration": 30, "uses": {"antenna": 1}},
+      {"name": "ranging ", "start": 0, "duration": 50, "uses": {"antenna": 1}}
+    ]}
+    `
+  with_tool(() => {
+    expect run_command("-", input: input) == CommandResult {
+      exit_code: 1,
+      stderr: "slip: \"activities[1].name\": can't begin or end with white space\n",
+    }
+  })
+}
