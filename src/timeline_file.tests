@@ -49,3 +49,35 @@ test "a field that's out of range, misspelled or repeated is named" {
   expect complaint(`{"name": "a", "start": 0, "duration": 1, "uses": {"dish": 2, "dish": 1}}`)
     .contains("activities[0].uses")
 }
+
+// Unicode's White_Space, and then the spaces of no width, which also make a name blank.
+const white_space = "\t\n\u{b}\u{c}\r \u{85}\u{a0}\u{1680}\u{2000}\u{2001}\u{2002}\u{2003}\u{2004}"
+  + "\u{2005}\u{2006}\u{2007}\u{2008}\u{2009}\u{200a}\u{2028}\u{2029}\u{202f}\u{205f}\u{3000}"
+  + "\u{200b}\u{200c}\u{200d}\u{2060}\u{feff}"
+
+// What's said of the name as an activity's, and as equipment's.
+fn complaints_about(name: Text) -> (Text, Text) {
+  quoted = json.encode(name)
+  of_activity = complaint(`{"start": 0, "duration": 1, "name": ` + "{quoted}}")
+  _ = parse(`{"horizon": 0, "activities": [], "equipment": {` + "{quoted}: 1}}") catch e {
+    return (of_activity, e.message)
+  }
+
+  (of_activity, "accepted")
+}
+
+test "no name begins or ends with white space of any kind, and the refusal says where it is" {
+  for space in white_space.chars {
+    (of_activity, of_equipment) =
+      complaints_about(each("{space}é", "é{space}", "{space}a b{space}"))
+    expect of_activity.starts_with(`"activities[0].name": can't `)
+    expect of_equipment.starts_with(`"equipment.*": its name can't `)
+  }
+}
+
+test "white space inside a name is fine, unless it's a control character" {
+  for space in white_space.chars {
+    if space.is_unsafe_to_print() { continue }
+    expect complaints_about("à{space}à") == ("accepted", "accepted")
+  }
+}
