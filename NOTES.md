@@ -29,6 +29,8 @@ None.
 
 ## Other rules
 - Activities are listed by planned start, and in the file's order where they start together.
+- White space, at either end of a name, is whatever would make a name blank. That includes the no-break
+  spaces, and those of no width: U+200B to U+200D, U+2060 and U+FEFF.
 - A unit that's released at one minute can be taken at that same minute.
 - The waits are chosen one activity at a time, and needn't be the fewest possible.
 - Within a contact's cutoff, and for every movable activity, the next wait is for whichever frees the

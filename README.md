@@ -65,9 +65,9 @@ A JSON file, or `-` for standard input. Times are whole minutes from 0, and ever
       ]
     }
 
-Names are unique, and an activity lasts at least a minute. The other three fields are optional: `uses`
-gives the units that it holds throughout, `after` names what it has to follow whatever the equipment,
-and `fixed` marks a contact that can't move.
+Names are unique, and can't begin or end with white space. An activity lasts at least a minute. The other
+three fields are optional: `uses` gives the units that it holds throughout, `after` names what it has to
+follow whatever the equipment, and `fixed` marks a contact that can't move.
 
 ## Room before a contact
 For a fixed contact, room comes before fewer waits. Apart from its `after`, it's given no wait for a

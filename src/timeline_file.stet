@@ -1,10 +1,17 @@
 // Reads a timeline from JSON, and says what's wrong with one that doesn't make sense.
 import json { Json }
+import unicode
 import ./timeline { Activity, Equipment, Length, Minutes, Span, Timeline, Units }
 
 pub type Name = Text
   where not it.is_blank(), "can't be blank",
-    it.chars.all(char => not char.is_unsafe_to_print()), "can't have control characters"
+    it.chars.all(char => not char.is_unsafe_to_print()), "can't have control characters",
+    is_trimmed(it), "can't begin or end with white space"
+
+// `is_blank` knows the spaces that have no width, and `unicode.trim` doesn't.
+fn is_trimmed(name: Str) -> Bool {
+  unicode.trim_where(name, char => "{char}".is_blank()).size == name.size
+}
 
 data File is Json { horizon: Minutes, equipment: Map<Name, Units>, activities: List<Entry> }
 

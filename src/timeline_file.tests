@@ -67,12 +67,10 @@ fn complaints_about(name: Text) -> (Text, Text) {
 }
 
 test "no name begins or ends with white space of any kind, and the refusal says where it is" {
-  for space in white_space.chars {
-    (of_activity, of_equipment) =
-      complaints_about(each("{space}é", "é{space}", "{space}a b{space}"))
-    expect of_activity.starts_with(`"activities[0].name": can't `)
-    expect of_equipment.starts_with(`"equipment.*": its name can't `)
-  }
+  space = each(white_space.char_list())
+  (of_activity, of_equipment) = complaints_about(each("{space}é", "é{space}", "{space}a b{space}"))
+  expect of_activity.starts_with(`"activities[0].name": can't `)
+  expect of_equipment.starts_with(`"equipment.*": its name can't `)
 }
 
 test "white space inside a name is fine, unless it's a control character" {
