@@ -1,7 +1,8 @@
 # Notes
 
 ## Open questions
-None.
+- **Should names that look alike in other ways be refused too?** Only white space at either end is. Two
+  names can still differ by just a soft hyphen, the kind of space inside them, or how an accent is encoded.
 
 ## Rules that must always hold
 1. However we shift things, as long as we obey the waits, no equipment is asked for more units than

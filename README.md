@@ -157,6 +157,8 @@ contact can be missed while a unit that it wasn't given stands idle.
 - Apart from its `after`, a contact is never given a wait for a movable activity that ends later than
   its cutoff, as worked out from those lists. Its `after`, or a contact that it waits for, can still
   make it follow one.
+- The shares that decide between waits are added and compared exactly, however many units there are.
+  Working out what each wait frees, and choosing by those shares, is only tested.
 
 **Windows and delays.**
 - The earliest starts together are an allowed timing, and so are the latest. No allowed timing starts
@@ -166,6 +168,7 @@ contact can be missed while a unit that it wasn't given stands idle.
 - The figures in "moves 2 others, 40 min in all" are those of such a timing, and none has lower ones.
 - The contact in "would miss" is the late activity or has to follow it, and can't be on time if the
   waits are obeyed. "Would pass the horizon" means that obeying them always ends something past it.
+- A delay that would miss a contact always names the first that's listed, however large the delay is.
 
 **The comparison.**
 - Each new wait is an `after`, or is for an earlier user of the same equipment. So it's one of the
@@ -175,6 +178,8 @@ contact can be missed while a unit that it wasn't given stands idle.
 - The old waits are just those that the Python returned, along with each `after`.
 
 **The forecast.**
+- Its waits are the report's if nothing is cancelled. Otherwise they're just the three kinds above, with
+  an `after` followed through cancelled activities as the times are worked out. Finding them can't panic.
 - Each state, start and end follows the rules above, and so does how late a missed contact would start.
   Every contact that isn't cancelled keeps its planned times.
 - Working out those times can't panic. Once the progress has been read as valid, it's only refused if no
@@ -183,7 +188,7 @@ contact can be missed while a unit that it wasn't given stands idle.
   activities are cancelled.
 - Nothing can start or end sooner than forecast, and no missed contact can be kept, even by giving up
   other contacts. That assumes that, from `now` on, nothing runs short, nothing starts before its planned
-  start or `not_before`, and every wait is obeyed, even one passed on by what's cancelled or given up.
+  start or `not_before`, and each of the forecast's waits is obeyed, even through a contact that's given up.
 - Cancelling more activities makes nothing else start or end later, loses no kept contact, and makes no
   contact missed by more. That there's still a forecast, and not a refusal, is only tested.
 - A cancelled activity is never trouble, nothing is held by one, and no trouble is traced to one. That all
@@ -201,7 +206,8 @@ without that. The Python runs in a sandbox with no access to your files or the n
 The search's own answer is checked for safety too, though it's proved always to pass.
 
 ## What else is only tested
-- That `--delay` is read as it was meant, and which sample delays are chosen.
+- That `--delay` is read as it was meant, which sample delays are chosen, and that a second `--progress`
+  is refused.
 - The totals, the list of users in an overload's message, the printing and the exit codes.
   src/whole_report.tests reads every cell back and compares it with a slow model, and test/large.py
   reads back reports of up to 100,000 activities.
@@ -211,6 +217,7 @@ The search's own answer is checked for safety too, though it's proved always to 
 - That each list of names reads back in just one way.
 - That the Python is told the right equipment, and makes each activity wait for just its earlier users.
 - Which of the waits that a cutoff allows are chosen, and which a movable activity gets.
-  src/choice_of_waits.tests compares them with a slow model.
+  src/choice_of_waits.tests compares them with a slow model, and src/threading.tests tries shares of
+  every size that tie or nearly do.
 - That no added wait follows from the others. They may not be the fewest possible.
 - The speed. test/growth.py checks that the time grows in step with the timeline, for forecasts too.
