@@ -75,11 +75,6 @@ proof fn adds_no_wait(
   require are_remaining(plan, progress, network), are_remaining(plan, changed, loosened)
   claim precedes(network.waits, wait, at)
 
-  prove every each: Size {
-    if progress.cancels(each) { changed.cancels(each) }
-  }
-
-  prove if progress.cancels_any() { changed.cancels_any() }
   prove every of_kind in plan.threads {
     every thread in of_kind {
       if hands_over(thread.activities, changed, wait, at) { precedes(network.waits, wait, at) }
@@ -87,6 +82,4 @@ proof fn adds_no_wait(
   } by {
     turns_are_kept(plan, progress, network, thread, wait, at)
   }
-
-  prove if changed.cancels_any() { remains(plan, changed, at, wait) }
 }

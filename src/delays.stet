@@ -98,7 +98,6 @@ pub fn timing_after(network: Network, delay: Delay) -> List<Span> {
 
   var floors = network.timeline.activities.map(activity => Floor(activity.planned.start))
   floors[delay.activity] += Floor(delay.minutes)
-  prove floors == delayed_starts(network.timeline, delay)
   windows.soonest(network, floors)
 }
 

@@ -125,6 +125,7 @@ pub proof fn stays_within_limits(
     turns_are_kept(plan, progress, network, thread, earlier, later)
   }
 
+  // A cancelled user never runs, so no unit is shared.
   prove every thread in plan.threads[kind] { is_unshared(thread, rest, minute) }
   unshared_threads_keep_limit(plan.network, kind, plan.threads[kind], rest, minute)
   prove units_in_use(timeline.activities, kind, times_in_use(forecast), minute)

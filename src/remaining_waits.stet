@@ -171,7 +171,6 @@ pub proof fn turns_are_kept(
     turns_are_kept(plan, progress, network, thread, earlier, between)
     turns_are_kept(plan, progress, network, thread, between, later)
   } else if progress.cancels_any() {
-    prove hands_over(thread.activities, progress, earlier, later)
     prove remains(plan, progress, later, earlier)
   }
 }

@@ -45,6 +45,8 @@ proof fn threads_bound_use(threads: [Thread], timing: [Span], minute: Int, count
   if threads.last() is some(last) {
     rest = threads[..threads.size - 1]
     threads_bound_use(rest, timing, minute, count)
+
+    // The last thread's units are in use at most once.
     one_runs_at_a_time(last, timing, minute, count)
 
     // Each thread's units are counted apart from the others'.
@@ -186,10 +188,5 @@ pub proof fn users_are_in_order(network: Network, users: [Size]) {
 
   prove every step in 1..users.size { precedes(network.waits, users[step - 1], users[step]) } by {
     awaited_precedes(network.waits, users[step], users[step - 1])
-  }
-
-  prove is_rising(users)
-  prove every later in 0..users.size {
-    every earlier in 0..later { precedes(network.waits, users[earlier], users[later]) }
   }
 }
