@@ -69,6 +69,9 @@ Names are unique, and can't begin or end with white space. An activity lasts at 
 three fields are optional: `uses` gives the units that it holds throughout, `after` names what it has to
 follow whatever the equipment, and `fixed` marks a contact that can't move.
 
+Names that look alike in other ways are accepted. Two can differ by just a soft hyphen, the kind of space
+inside them, or how an accent is encoded.
+
 ## Room before a contact
 For a fixed contact, room comes before fewer waits. Apart from its `after`, it's given no wait for a
 movable activity that's planned to end later than its *cutoff*. That's the earliest minute by which
