@@ -1,8 +1,6 @@
 // Forecasts and refusals that were given by the owner.
-import server/scenarios { CommandResult, run_command }
-import ./main
-
-const orbit: [u8] = embed "../examples/orbit.json"
+import server/scenarios { CommandResult }
+import ./command { orbit, refusal, run_forecast, run_slip }
 
 const one_antenna = `
   {"horizon": 200, "equipment": {"antenna": 1}, "activities": [
@@ -24,24 +22,6 @@ const antenna_and_heater = `
     {"name": "bake", "start": 70, "duration": 30, "uses": {"heater": 1}}
   ]}
   `
-
-// Whichever file the options call `-` is given on standard input.
-fn expect_run(
-  timeline: Str,
-  progress: Str,
-  expected: CommandResult,
-  options: Str = "- --progress progress.json",
-) {
-  scenarios.run(
-    main.main,
-    autostart: false,
-    files: [("timeline.json", timeline), ("progress.json", progress)],
-    () => {
-      input = if options.starts_with("- ") { timeline } else { progress }
-      expect run_command(options, input: input) == expected
-    },
-  )
-}
 
 test "late starts and long runs spread, and the contacts are kept" with scenarios {
   progress = `
@@ -73,7 +53,7 @@ test "late starts and long runs spread, and the contacts are kept" with scenario
     Activity  Trouble  By  Traced to
 
     `
-  expect_run(orbit.utf8_lossy(), progress, CommandResult { stdout: tables })
+  expect run_forecast(orbit, progress) == CommandResult { stdout: tables }
 }
 
 test "what waits for missed contacts still waits for their antenna" with scenarios {
@@ -96,7 +76,7 @@ test "what waits for missed contacts still waits for their antenna" with scenari
     west-pass  missed   25  ranging
 
     `
-  expect_run(one_antenna, progress, CommandResult { exit_code: 4, stdout: tables })
+  expect run_forecast(one_antenna, progress) == CommandResult { exit_code: 4, stdout: tables }
 }
 
 test "an activity is pushed past the horizon" with scenarios {
@@ -133,12 +113,9 @@ test "an activity is pushed past the horizon" with scenarios {
     cool      past the horizon   5  warm, port
 
     `
-  expect_run(
-    timeline,
-    progress,
-    CommandResult { exit_code: 4, stdout: tables },
-    "timeline.json --progress -",
-  )
+  expect run_slip("timeline.json --progress -", input: progress, files: [
+    ("timeline.json", timeline),
+  ]) == CommandResult { exit_code: 4, stdout: tables }
 }
 
 test "a broken wait is history once it's done" with scenarios {
@@ -177,12 +154,8 @@ test "a broken wait is history once it's done" with scenarios {
     west-pass  missed   20  west-pass
 
     `
-  expect_run(
-    timeline,
-    progress,
-    CommandResult { exit_code: 4, stdout: tables },
-    "- --progress progress.json --no-compare",
-  )
+  expect run_forecast(timeline, progress, "--no-compare")
+    == CommandResult { exit_code: 4, stdout: tables }
 }
 
 test "with nothing reported at minute 0, the forecast is the plan" with scenarios {
@@ -206,7 +179,7 @@ test "with nothing reported at minute 0, the forecast is the plan" with scenario
     Activity  Trouble  By  Traced to
 
     `
-  expect_run(timeline, progress, CommandResult { stdout: tables })
+  expect run_forecast(timeline, progress) == CommandResult { stdout: tables }
 }
 
 test "an activity can't have started ahead of what a missed contact waits for" with scenarios {
@@ -217,8 +190,8 @@ test "an activity can't have started ahead of what a missed contact waits for" w
       {"name": "download", "started": 70}
     ]}
     `
-  message = `slip: --progress: "download" has started, but waits for "upload", which isn't done`
-  expect_run(one_antenna, progress, CommandResult { exit_code: 1, stderr: "{message}\n" })
+  expect run_forecast(one_antenna, progress)
+    == refusal(1, `--progress: "download" has started, but waits for "upload", which isn't done`)
 }
 
 test "a contact can't have started late" with scenarios {
@@ -229,19 +202,14 @@ test "a contact can't have started late" with scenarios {
       {"name": "east-pass", "started": 52}
     ]}
     `
-  message = `slip: --progress: "east-pass" is a contact, so it can only start at minute 50`
-  expect_run(one_antenna, progress, CommandResult { exit_code: 1, stderr: "{message}\n" })
+  expect run_forecast(one_antenna, progress)
+    == refusal(1, `--progress: "east-pass" is a contact, so it can only start at minute 50`)
 }
 
 test "a delay can't be tried on a forecast" with scenarios {
   progress = `{"now": 0, "activities": []}`
-  message = `slip: --delay can't be used with --progress (see --help)`
-  expect_run(
-    one_antenna,
-    progress,
-    CommandResult { exit_code: 2, stderr: "{message}\n" },
-    "- --progress progress.json --delay ranging=5",
-  )
+  expect run_forecast(one_antenna, progress, "--delay ranging=5")
+    == refusal(2, "--delay can't be used with --progress (see --help)")
 }
 
 test "cancelling what a contact waits for saves it" with scenarios {
@@ -271,7 +239,7 @@ test "cancelling what a contact waits for saves it" with scenarios {
     Activity  Trouble  By  Traced to
 
     `
-  expect_run(orbit.utf8_lossy(), progress, CommandResult { stdout: tables })
+  expect run_forecast(orbit, progress) == CommandResult { stdout: tables }
 }
 
 test "nothing waits for a cancelled activity, even by its after" with scenarios {
@@ -292,7 +260,7 @@ test "nothing waits for a cancelled activity, even by its after" with scenarios 
     Activity  Trouble  By  Traced to
 
     `
-  expect_run(antenna_and_heater, progress, CommandResult { stdout: tables })
+  expect run_forecast(antenna_and_heater, progress) == CommandResult { stdout: tables }
 }
 
 test "a contact that was called off is no trouble after its time" with scenarios {
@@ -316,7 +284,7 @@ test "a contact that was called off is no trouble after its time" with scenarios
     Activity  Trouble  By  Traced to
 
     `
-  expect_run(antenna_and_heater, progress, CommandResult { stdout: tables })
+  expect run_forecast(antenna_and_heater, progress) == CommandResult { stdout: tables }
 }
 
 test "a cancelled activity's duration and not_before have no effect" with scenarios {
@@ -340,7 +308,8 @@ test "a cancelled activity's duration and not_before have no effect" with scenar
     pass      missed    5  calibrate
 
     `
-  expect_run(antenna_and_heater, progress, CommandResult { exit_code: 4, stdout: tables })
+  expect run_forecast(antenna_and_heater, progress)
+    == CommandResult { exit_code: 4, stdout: tables }
 }
 
 test "a contact can have started once its wait is cancelled" with scenarios {
@@ -365,25 +334,26 @@ test "a contact can have started once its wait is cancelled" with scenarios {
     bake      past the horizon  10  bake
 
     `
-  expect_run(antenna_and_heater, progress, CommandResult { exit_code: 4, stdout: tables })
+  expect run_forecast(antenna_and_heater, progress)
+    == CommandResult { exit_code: 4, stdout: tables }
 }
 
 test "what has started can't be cancelled" with scenarios {
   progress = `{"now": 20, "activities": [{"name": "calibrate", "started": 10, "cancelled": true}]}`
-  message = `slip: --progress: "calibrate" is cancelled, so it can't have started or ended`
-  expect_run(antenna_and_heater, progress, CommandResult { exit_code: 1, stderr: "{message}\n" })
+  expect run_forecast(antenna_and_heater, progress)
+    == refusal(1, `--progress: "calibrate" is cancelled, so it can't have started or ended`)
 }
 
 test "a cancelled contact still can't have a duration" with scenarios {
   progress = `{"now": 20, "activities": [{"name": "pass", "cancelled": true, "duration": 20}]}`
-  message = `slip: --progress: "pass" is a contact, so it can't have a duration or a not_before`
-  expect_run(antenna_and_heater, progress, CommandResult { exit_code: 1, stderr: "{message}\n" })
+  expect run_forecast(antenna_and_heater, progress)
+    == refusal(1, `--progress: "pass" is a contact, so it can't have a duration or a not_before`)
 }
 
 test "cancelled has to be true or false" with scenarios {
   progress = `{"now": 20, "activities": [{"name": "warm", "cancelled": "yes"}]}`
-  message = `slip: --progress: "activities[0].cancelled": must be true or false`
-  expect_run(antenna_and_heater, progress, CommandResult { exit_code: 1, stderr: "{message}\n" })
+  expect run_forecast(antenna_and_heater, progress)
+    == refusal(1, `--progress: "activities[0].cancelled": must be true or false`)
 }
 
 test "a contact after a cancelled activity doesn't wait for that one's equipment" with scenarios {
@@ -410,7 +380,7 @@ test "a contact after a cancelled activity doesn't wait for that one's equipment
     Activity  Trouble  By  Traced to
 
     `
-  expect_run(timeline, progress, CommandResult { stdout: tables })
+  expect run_forecast(timeline, progress) == CommandResult { stdout: tables }
 }
 
 test "each unit of a cancelled activity goes to its own next user" with scenarios {
@@ -439,7 +409,7 @@ test "each unit of a cancelled activity goes to its own next user" with scenario
     Activity  Trouble  By  Traced to
 
     `
-  expect_run(timeline, progress, CommandResult { stdout: tables })
+  expect run_forecast(timeline, progress) == CommandResult { stdout: tables }
 }
 
 test "an after is followed through cancelled activities, but their equipment isn't" with scenarios {
@@ -471,7 +441,7 @@ test "an after is followed through cancelled activities, but their equipment isn
     Activity  Trouble  By  Traced to
 
     `
-  expect_run(timeline, progress, CommandResult { stdout: tables })
+  expect run_forecast(timeline, progress) == CommandResult { stdout: tables }
 }
 
 test "one unit more is a larger share, however many there are" with scenarios {
@@ -494,5 +464,5 @@ test "one unit more is a larger share, however many there are" with scenarios {
     Activity  Trouble  By  Traced to
 
     `
-  expect_run(timeline, progress, CommandResult { stdout: tables })
+  expect run_forecast(timeline, progress) == CommandResult { stdout: tables }
 }

@@ -1,12 +1,6 @@
 // Timelines whose whole report was given by the owner.
-import server/scenarios { CommandResult, run_command }
-import ./main
-
-fn expect_report(timeline: Str, options: Str, report: Str) {
-  scenarios.run(main.main, autostart: false, () => {
-    expect run_command("- {options}", input: timeline) == CommandResult { stdout: report }
-  })
-}
+import server/scenarios { CommandResult }
+import ./command { run_slip }
 
 test "a contact takes idle equipment, and not what's released just in time" with scenarios {
   timeline = `
@@ -42,11 +36,8 @@ test "a contact takes idle equipment, and not what's released just in time" with
     ranging       81  would miss pass     would miss pass
 
     `
-  expect_report(
-    timeline,
-    "--delay upload=1 --delay upload=100 --delay ranging=80 --delay ranging=81",
-    report,
-  )
+  arguments = "- --delay upload=1 --delay upload=100 --delay ranging=80 --delay ranging=81"
+  expect run_slip(arguments, input: timeline) == CommandResult { stdout: report }
 }
 
 test "a contact waits for two activities to gain even one minute" with scenarios {
@@ -80,7 +71,8 @@ test "a contact waits for two activities to gain even one minute" with scenarios
     west          2  would miss pass     would miss pass
 
     `
-  expect_report(timeline, "--delay array=30 --delay west=1 --delay west=2", report)
+  expect run_slip("- --delay array=30 --delay west=1 --delay west=2", input: timeline)
+    == CommandResult { stdout: report }
 }
 
 test "a contact has one cutoff for all of its equipment" with scenarios {
@@ -115,7 +107,8 @@ test "a contact has one cutoff for all of its equipment" with scenarios {
     logs          1  moves nothing else  would miss pass
 
     `
-  expect_report(timeline, "--delay upload=1 --delay logs=1", report)
+  expect run_slip("- --delay upload=1 --delay logs=1", input: timeline)
+    == CommandResult { stdout: report }
 }
 
 test "a unit that a contact used last counts as released from the start" with scenarios {
@@ -150,7 +143,7 @@ test "a unit that a contact used last counts as released from the start" with sc
     ranging      90  moves nothing else  would miss pass
 
     `
-  expect_report(timeline, "--delay ranging=90", report)
+  expect run_slip("- --delay ranging=90", input: timeline) == CommandResult { stdout: report }
 }
 
 test "a unit counts as released from the start if the contact follows its user anyway"
@@ -188,7 +181,8 @@ test "a unit counts as released from the start if the contact follows its user a
     ranging      90  moves nothing else           would miss pass
 
     `
-  expect_report(timeline, "--delay upload=5 --delay ranging=90", report)
+  expect run_slip("- --delay upload=5 --delay ranging=90", input: timeline)
+    == CommandResult { stdout: report }
 }
 
 test "a late `after` doesn't move a contact's cutoff" with scenarios {
@@ -225,7 +219,8 @@ test "a late `after` doesn't move a contact's cutoff" with scenarios {
     slew          1  would miss pass     would miss pass
 
     `
-  expect_report(timeline, "--delay upload=30 --delay slew=1", report)
+  expect run_slip("- --delay upload=30 --delay slew=1", input: timeline)
+    == CommandResult { stdout: report }
 }
 
 test "names with a comma, a `>` or a double quote are quoted in lists" with scenarios {
@@ -256,7 +251,7 @@ test "names with a comma, a `>` or a double quote are quoted in lists" with scen
     slew, settle   5  moves 3 others, 15 min in all  moves 3 others, 15 min in all
 
     `
-  expect_report(timeline, "--delay 'slew, settle=5'", report)
+  expect run_slip("- --delay 'slew, settle=5'", input: timeline) == CommandResult { stdout: report }
 }
 
 test "between equally useful waits, the one that ends first is chosen" with scenarios {
@@ -285,7 +280,7 @@ test "between equally useful waits, the one that ends first is chosen" with scen
     bake         10  moves nothing else  moves 1 other, 10 min in all
 
     `
-  expect_report(timeline, "--delay bake=10", report)
+  expect run_slip("- --delay bake=10", input: timeline) == CommandResult { stdout: report }
 }
 
 test "shares that are equal are a tie, however they add up" with scenarios {
@@ -321,7 +316,7 @@ test "shares that are equal are a tie, however they add up" with scenarios {
     bake          1  moves nothing else  would miss pass
 
     `
-  expect_report(timeline, "--delay bake=1", report)
+  expect run_slip("- --delay bake=1", input: timeline) == CommandResult { stdout: report }
 }
 
 test "a delay names the contact that it would miss, however large it is" with scenarios {
@@ -357,5 +352,6 @@ test "a delay names the contact that it would miss, however large it is" with sc
 
     `
   delays = ["ranging=100", "ranging=101", "ranging={Int.max_value()}", "west-pass=21", "logs=81"]
-  expect_report(timeline, delays.map(delay => "--delay {delay}").join(" "), report)
+  options = delays.map(delay => "--delay {delay}").join(" ")
+  expect run_slip("- {options}", input: timeline) == CommandResult { stdout: report }
 }

@@ -2,8 +2,8 @@
 // model is written from the rules in README.md, and shares no code with the program.
 import json { Json }
 import random
-import server/scenarios { CommandResult, run_command }
-import ./main
+import server/scenarios { CommandResult }
+import ./command { run_forecast, run_slip }
 import ./whole_report {
   Entry, File, NamedWaits, Row, draw_file, number, read_tables, read_waits, split_list, use_at,
 }
@@ -217,15 +217,13 @@ fn draw_mission(edit rng: random.Rng) -> File {
   file
 }
 
-// Gives `scene` the tables of the timeline's own report.
-fn with_timeline(file: File, scene: fn([List<Row>])) {
-  scenarios.run(main.main, autostart: false, files: [("timeline.json", json.encode(file))], () => {
-    scene(read_tables(run_command("timeline.json --no-compare").stdout))
-  })
+// The tables of the timeline's own report.
+fn report_of(file: File) -> List<List<Row>> {
+  read_tables(run_slip("- --no-compare", input: json.encode(file)).stdout)
 }
 
-fn run_forecast(day: Day) -> CommandResult {
-  run_command("timeline.json --progress -", input: json.encode(day))
+fn forecast_of(file: File, day: Day) -> CommandResult {
+  run_forecast(json.encode(file), json.encode(day))
 }
 
 fn check_limits(file: File, now: Int, rows: [Row]) {
@@ -244,22 +242,21 @@ fn check_limits(file: File, now: Int, rows: [Row]) {
 test "every cell of a forecast is what the model says" (seed: Int) with scenarios {
   var rng = random.new(seed)
   file = draw_mission(edit rng)
-  with_timeline(file, report => {
-    for round in 0..10 {
-      (day, model, refusals) = draw_day(file, report, may_cancel: round >= 5, edit rng)
-      run = run_forecast(day)
-      if not refusals.is_empty() {
-        expect (run.exit_code, run.stdout) == (1, "")
-        expect refusals.has(run.stderr)
-        continue
-      }
-
-      expected = model.tables()
-      expect read_tables(run.stdout) == expected
-      expect (run.exit_code, run.stderr) == (if expected[1].is_empty() { 0 } else { 4 }, "")
-      check_limits(file, day.now, read_tables(run.stdout)[0])
+  report = report_of(file)
+  for round in 0..10 {
+    (day, model, refusals) = draw_day(file, report, may_cancel: round >= 5, edit rng)
+    run = forecast_of(file, day)
+    if not refusals.is_empty() {
+      expect (run.exit_code, run.stdout) == (1, "")
+      expect refusals.has(run.stderr)
+      continue
     }
-  })
+
+    expected = model.tables()
+    expect read_tables(run.stdout) == expected
+    expect (run.exit_code, run.stderr) == (if expected[1].is_empty() { 0 } else { 4 }, "")
+    check_limits(file, day.now, read_tables(run.stdout)[0])
+  }
 }
 
 fn Day.cancelling(self, name: Str) -> Day {
@@ -291,30 +288,28 @@ fn check_no_worse(before: CommandResult, after: CommandResult) {
 test "cancelling one more activity harms nothing else" (seed: Int) with scenarios {
   var rng = random.new(seed)
   file = draw_mission(edit rng)
-  with_timeline(file, report => {
-    (day, model, refusals) = draw_day(file, report, rng.below(2) == 0, edit rng)
-    if not refusals.is_empty() { return }
+  report = report_of(file)
+  (day, model, refusals) = draw_day(file, report, rng.below(2) == 0, edit rng)
+  if not refusals.is_empty() { return }
 
-    before = run_forecast(day)
-    for name, line in model.lines {
-      if line.state == "waiting" or line.state == "missed" {
-        check_no_worse(before, run_forecast(day.cancelling(name)))
-      }
+  before = forecast_of(file, day)
+  for name, line in model.lines {
+    if line.state == "waiting" or line.state == "missed" {
+      check_no_worse(before, forecast_of(file, day.cancelling(name)))
     }
-  })
+  }
 }
 
 test "with nothing reported at minute 0, the forecast is the report's" (seed: Int) with scenarios {
   var rng = random.new(seed)
   file = draw_mission(edit rng)
-  with_timeline(file, report => {
-    run = run_forecast(Day { now: 0, activities: [] })
-    [forecast, []] = read_tables(run.stdout) else panic("there's trouble")
-    expect (run.exit_code, forecast.size) == (0, report[0].size)
-    for at, entry in file.in_order() {
-      start = "{entry.start}"
-      expected: Row = [entry.name, "waiting", start, start, "{entry.end()}", report[0][at][4]]
-      expect forecast[at] == expected
-    }
-  })
+  report = report_of(file)
+  run = forecast_of(file, Day { now: 0, activities: [] })
+  [forecast, []] = read_tables(run.stdout) else panic("there's trouble")
+  expect (run.exit_code, forecast.size) == (0, report[0].size)
+  for at, entry in file.in_order() {
+    start = "{entry.start}"
+    expected: Row = [entry.name, "waiting", start, start, "{entry.end()}", report[0][at][4]]
+    expect forecast[at] == expected
+  }
 }

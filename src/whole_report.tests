@@ -2,8 +2,8 @@
 // The model is written from SPEC.md, and shares no code with the program.
 import json { Json }
 import random
-import server/scenarios { CommandResult, run_command }
-import ./main
+import server/scenarios
+import ./command { refusal, run_slip }
 
 pub data File is Json { horizon: Int, equipment: Map<Text, Int>, activities: List<Entry> }
 
@@ -247,25 +247,23 @@ test "every cell of the report is what the model says" (seed: Int) with scenario
   file = draw_file(edit rng)
   delays = draw_delays(file, edit rng)
   options = delays.map(((name, minutes)) => "--delay {name}={minutes}").join(" ")
-  scenarios.run(main.main, autostart: false, () => {
-    run = run_command("- {options}", input: json.encode(file))
-    expect (run.exit_code, run.stderr) == (0, "")
-    [windows, threads, totals, spreads] = read_tables(run.stdout) else panic("not four tables")
-    waits = read_waits(windows)
-    frozen = old_waits(file)
+  run = run_slip("- {options}", input: json.encode(file))
+  expect (run.exit_code, run.stderr) == (0, "")
+  [windows, threads, totals, spreads] = read_tables(run.stdout) else panic("not four tables")
+  waits = read_waits(windows)
+  frozen = old_waits(file)
 
-    check_windows(file, waits, windows)
-    check_threads(file, waits, threads)
-    check_totals(file, waits, totals, 1)
-    check_totals(file, frozen, totals, 2)
+  check_windows(file, waits, windows)
+  check_threads(file, waits, threads)
+  check_totals(file, waits, totals, 1)
+  check_totals(file, frozen, totals, 2)
 
-    expect spreads.map(row => (row[0], number(row[1]))) == delays
-    for row in spreads {
-      expect row[2] == outcome(file, waits, row[0], number(row[1]))
-      expect row[3] == outcome(file, frozen, row[0], number(row[1]))
-      expect is_no_worse(row[2], row[3])
-    }
-  })
+  expect spreads.map(row => (row[0], number(row[1]))) == delays
+  for row in spreads {
+    expect row[2] == outcome(file, waits, row[0], number(row[1]))
+    expect row[3] == outcome(file, frozen, row[0], number(row[1]))
+    expect is_no_worse(row[2], row[3])
+  }
 }
 
 test "no contact is given a wait that ends after its cutoff" (seed: Int) with scenarios {
@@ -275,11 +273,9 @@ test "no contact is given a wait that ends after its cutoff" (seed: Int) with sc
   // Spare units and many contacts make for more choices.
   for edit entry in file.activities { entry.fixed = rng.below(3) == 0 }
   for _, edit units in file.equipment { units += rng.below(3) }
-  scenarios.run(main.main, autostart: false, () => {
-    report = run_command("- --no-compare", input: json.encode(file)).stdout
-    [windows, threads, ..] = read_tables(report) else panic("no tables")
-    check_cutoffs(file, read_waits(windows), threads)
-  })
+  report = run_slip("- --no-compare", input: json.encode(file)).stdout
+  [windows, threads, ..] = read_tables(report) else panic("no tables")
+  check_cutoffs(file, read_waits(windows), threads)
 }
 
 test "a unit too few is refused, at the first minute that needs it" (seed: Int) with scenarios {
@@ -293,10 +289,6 @@ test "a unit too few is refused, at the first minute that needs it" (seed: Int) 
   minute = first?.start else panic("the peak is at some start")
   users = file.in_order().filter(entry => entry.uses.has(kit) and entry.is_running(minute))
   listed = users.map(entry => "\"{entry.name}\" uses {entry.uses[kit]}").join(", ")
-  scenarios.run(main.main, autostart: false, () => {
-    expect run_command("-", input: json.encode(file)) == CommandResult {
-      exit_code: 1,
-      stderr: "slip: \"{kit}\" has {limit} units, but at minute {minute} {listed}\n",
-    }
-  })
+  expect run_slip("-", input: json.encode(file))
+    == refusal(1, "\"{kit}\" has {limit} units, but at minute {minute} {listed}")
 }
