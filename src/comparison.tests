@@ -1,9 +1,9 @@
 import ./network { Waits }
-import ./samples { task, timeline_of }
+import ./samples { network_of, task, timeline_of }
 
 fn network_with(added: Waits) -> Network {
   timeline = timeline_of(50, [], [task(0, 10), task(10, 20), task(20, 30)])
-  Network.checked(timeline, added) else panic("refused")
+  network_of(timeline, added)
 }
 
 test "a new wait has to follow from the old ones, directly or through others" {

@@ -1,10 +1,9 @@
-import ./samples { contact, task, timeline_of }
+import ./samples { contact, network_of, task, timeline_of }
 import ./progress { unreported }
 
 // The waits are just each activity's `after`. Any activity past the given statuses is unreported.
 fn forecast_of(activities: [Activity], now: Minutes, reported: [Status]) -> List<Outlook> {
-  network = Network.checked(timeline_of(100, [], activities), List.filled(activities.size, []))
-    else panic("refused")
+  network = network_of(timeline_of(100, [], activities), List.filled(activities.size, []))
   statuses = reported + activities[reported.size..].map(activity => unreported(activity))
   make_forecast(network, Progress { now, statuses })
 }

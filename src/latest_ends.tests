@@ -1,13 +1,12 @@
 import ./forecast { make_forecast }
 import ./progress { Progress, Status }
-import ./samples { contact, task, timeline_of }
+import ./samples { contact, network_of, task, timeline_of }
 import ./timeline { Minutes, Span }
 
 // Two tasks, a contact and two more tasks, each waiting for the last.
 fn ends_of_line(now: Minutes, statuses: [Status]) -> List<Int> {
   activities = [task(0, 10), task(10, 20), contact(40, 50), task(50, 60), task(60, 70)]
-  network = Network.checked(timeline_of(100, [], activities), [[], [0], [1], [2], [3]])
-    else panic("refused")
+  network = network_of(timeline_of(100, [], activities), [[], [0], [1], [2], [3]])
   work_back(network, make_forecast(network, Progress { now, statuses }))
 }
 

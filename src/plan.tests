@@ -1,4 +1,4 @@
-import ./samples { task, timeline_of }
+import ./samples { network_of, task, timeline_of }
 
 fn thread(units: Units, activities: List<Size>) -> Thread { Thread { units, activities } }
 
@@ -6,7 +6,7 @@ fn thread(units: Units, activities: List<Size>) -> Thread { Thread { units, acti
 // none, but uses consoles as its neighbors do, so it can be in a line of waits.
 fn is_accepted(added: Waits, threads: List<Thread>) -> Bool {
   activities = [task(0, 10, [1, 1]), task(10, 20, [0, 1]), task(20, 30, [1, 1]), task(30, 40, [2])]
-  network = Network.checked(timeline_of(50, [2, 3], activities), added) else panic("refused")
+  network = network_of(timeline_of(50, [2, 3], activities), added)
   consoles: List<Thread> = [thread(1, [0]), thread(1, [1]), thread(1, [2])]
   Plan.checked(network, [threads, consoles]) is not none
 }
@@ -36,7 +36,7 @@ test "a thread that repeats an activity, runs backward or names none is refused"
 }
 
 test "threads that leave out a unit, or a kind of equipment, are refused" {
-  network = Network.checked(timeline_of(50, [2], [task(0, 10, [1])]), [[]]) else panic("refused")
+  network = network_of(timeline_of(50, [2], [task(0, 10, [1])]), [[]])
   expect Plan.checked(network, [[thread(1, [0]), thread(1, [])]]) is not none
   expect Plan.checked(network, [[thread(1, [0])]]) is none
   expect Plan.checked(network, []) is none

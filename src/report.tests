@@ -1,4 +1,4 @@
-import ./samples { Sketch, contact, sketched, task, timeline_of }
+import ./samples { Sketch, contact, network_of, sketched, task, timeline_of }
 import ./threading { make_plan }
 import ./timeline { Activity }
 
@@ -49,8 +49,8 @@ test "each delay says what it moves, or what it runs into" {
 
 test "the totals set two networks side by side" {
   timeline = timeline_of(30, [], [task(0, 10), task(10, 20)])
-  loose = Network.checked(timeline, [[], []]) else panic("refused")
-  tight = Network.checked(timeline, [[], [0]]) else panic("refused")
+  loose = network_of(timeline, [[], []])
+  tight = network_of(timeline, [[], [0]])
   columns = [Column { heading: "New", network: loose }, Column { heading: "Old", network: tight }]
   expect totals_table(columns) == """
     In all    New  Old

@@ -1,4 +1,5 @@
-// Timelines for the tests.
+// Timelines and networks for the tests.
+import ./network { Network, Waits }
 import ./timeline { Activity, Equipment, Span, Timeline, Units }
 
 // An activity that uses the given units of equipment 0, 1 and so on.
@@ -18,6 +19,11 @@ pub fn contact(start: Int, end: Int, units: [Int] = [], after: [Size] = []) -> A
 pub fn timeline_of(horizon: Int, units: [Int], activities: [Activity]) -> Timeline {
   equipment = List.filled_by(units.size, at => Equipment { name: "kit-{at}", units: units[at] })
   Timeline(horizon, equipment, activities)
+}
+
+// The timeline's own waits, along with these.
+pub fn network_of(timeline: Timeline, added: Waits) -> Network {
+  Network.checked(timeline, added) else panic("the timeline breaks one of these waits")
 }
 
 type Small = Int where 0 <= it <= 3

@@ -1,9 +1,9 @@
-import ./samples { contact, task, timeline_of }
+import ./samples { contact, network_of, task, timeline_of }
 
 // Two tasks lead up to a contact, one follows it, and one waits for nothing.
 fn around_a_contact() -> Network {
   activities = [task(5, 15), task(6, 9), task(20, 25), contact(40, 50), task(60, 80)]
-  Network.checked(timeline_of(100, [], activities), [[], [], [0], [2], [3]]) else panic("refused")
+  network_of(timeline_of(100, [], activities), [[], [], [0], [2], [3]])
 }
 
 fn starts(timing: [Span]) -> List<Int> { timing.map(span => span.start) }
