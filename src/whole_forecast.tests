@@ -4,9 +4,8 @@ import json { Json }
 import random
 import server/scenarios { CommandResult }
 import ./command { run_forecast, run_slip }
-import ./whole_report {
-  Entry, File, NamedWaits, Row, draw_file, number, read_tables, read_waits, split_list, use_at,
-}
+import ./drawn_timelines { Entry, File, draw_file, use_at }
+import ./printed_tables { NamedWaits, Row, number, read_tables, read_waits, split_list }
 
 data Day is Json { now: Int, activities: List<News> }
 

@@ -1,71 +1,11 @@
 // Runs the command on drawn timelines, reads its report back, and compares that with a slow model.
 // The model is written from SPEC.md, and shares no code with the program.
-import json { Json }
+import json
 import random
 import server/scenarios
 import ./command { refusal, run_slip }
-
-pub data File is Json { horizon: Int, equipment: Map<Text, Int>, activities: List<Entry> }
-
-pub data Entry is Json {
-  name: Text,
-  start: Int,
-  duration: Int,
-  fixed: Bool,
-  uses: Map<Text, Int>,
-  after: List<Text>,
-}
-
-pub fn Entry.end(self) -> Int { @start + @duration }
-
-fn Entry.is_running(self, minute: Int) -> Bool { @start <= minute < @end() }
-
-// For each activity's name, the names that it waits for.
-pub type NamedWaits = Map<Text, Set<Text>>
-
-// A workable timeline, in no order, with up to five kinds of equipment. Times are multiples of one
-// step, so that activities often meet and tie however long they are.
-pub fn draw_file(edit rng: random.Rng) -> File {
-  step = [1, 7, 1_000_000_007][rng.below(3)]
-  kinds = rng.below(6)
-  var activities = List<Entry>()
-  for number in 0..1 + rng.below(16) {
-    var uses = Map<Text, Int>()
-    for kind in 0..kinds {
-      if rng.below(2) == 0 { uses["kit{kind}"] = 1 + rng.below(1 + 2 * kind) }
-    }
-
-    start = rng.below(30) * step
-    after = activities.filter(other => other.end() <= start and rng.below(8) == 0)
-    activities.push(Entry {
-      name: "task{number}",
-      start,
-      duration: (1 + rng.below(6)) * step,
-      fixed: rng.below(5) == 0,
-      uses,
-      after: after.map(other => other.name),
-    })
-  }
-
-  var equipment = Map<Text, Int>()
-  for kind in reverse 0..kinds {
-    equipment["kit{kind}"] = max(peak_use(activities, "kit{kind}") + rng.below(3) / 2, 1)
-  }
-
-  rng.shuffle(edit activities)
-  last_end = activities.map(entry => entry.end()).max() else 0
-  File { horizon: last_end + rng.below(10) * step, equipment, activities }
-}
-
-pub fn use_at(activities: [Entry], kit: Str, minute: Int) -> Int {
-  activities.filter(entry => entry.is_running(minute)).sum(entry => entry.uses.get(kit) else 0)
-}
-
-fn peak_use(activities: [Entry], kit: Str) -> Int {
-  activities.map(entry => use_at(activities, kit, entry.start)).max() else 0
-}
-
-pub fn File.in_order(self) -> List<Entry> { @activities.sorted_by(entry => entry.start) }
+import ./drawn_timelines { Entry, File, draw_file, peak_use, use_at }
+import ./printed_tables { NamedWaits, Row, number, read_tables, read_waits, split_list }
 
 fn old_waits(file: File) -> NamedWaits {
   Map.of(file.activities, entry => {
@@ -121,23 +61,6 @@ fn room_to_slip(file: File, waits: NamedWaits, late: Str) -> Int {
 fn follows(waits: NamedWaits, name: Str, earlier: Str) -> Bool {
   waits[name].any(other => other == earlier or follows(waits, other, earlier))
 }
-
-pub type Row = List<Text>
-
-pub fn split_list(cell: Str, separator: Str) -> List<Text> {
-  cell.split_text(separator).map(item => "{item.trim()}").filter(item => not item.is_empty())
-}
-
-// The report's tables, without their headings.
-pub fn read_tables(report: Str) -> List<List<Row>> {
-  split_list(report, "\n\n").map(table => table.lines()[1..].map(line => split_list(line, "  ")))
-}
-
-pub fn read_waits(windows: [Row]) -> NamedWaits {
-  Map.of(windows, row => (row[0], Set.of(split_list(row.get(5) else "", ","))))
-}
-
-pub fn number(cell: Str) -> Int { cell.to_int() else panic("not a number") }
 
 fn check_windows(file: File, waits: NamedWaits, rows: [Row]) {
   expect rows.size == file.activities.size
