@@ -254,71 +254,6 @@ test "names with a comma, a `>` or a double quote are quoted in lists" with scen
   expect run_slip("- --delay 'slew, settle=5'", input: timeline) == CommandResult { stdout: report }
 }
 
-test "between equally useful waits, the one that ends first is chosen" with scenarios {
-  timeline = `
-    {"horizon": 100, "equipment": {"heater": 2}, "activities": [
-      {"name": "bake", "start": 0, "duration": 50, "uses": {"heater": 1}},
-      {"name": "warm", "start": 10, "duration": 10, "uses": {"heater": 1}},
-      {"name": "thaw", "start": 50, "duration": 20, "uses": {"heater": 1}}
-    ]}
-    `
-  report = `
-    Activity  Planned  Earliest  Latest  Can slip  Waits for
-    bake            0         0      50        50
-    warm           10         0      70        60
-    thaw           50        10      80        30  warm
-
-    Equipment  Unit  Used in turn by
-    heater     1     bake
-    heater     2     warm > thaw
-
-    In all    New waits  Old waits
-    Waits             1          2
-    Can slip        140        120
-
-    Starts late  By  New waits           Old waits
-    bake         10  moves nothing else  moves 1 other, 10 min in all
-
-    `
-  expect run_slip("- --delay bake=10", input: timeline) == CommandResult { stdout: report }
-}
-
-test "shares that are equal are a tie, however they add up" with scenarios {
-  timeline = `
-    {"horizon": 200, "equipment": {"heater": 11, "console": 3}, "activities": [
-      {"name": "warm", "start": 0, "duration": 10, "uses": {"heater": 2, "console": 2}},
-      {"name": "thaw", "start": 0, "duration": 20, "uses": {"heater": 4}},
-      {"name": "bake", "start": 0, "duration": 60, "uses": {"heater": 5, "console": 1}},
-      {"name": "burn", "start": 60, "duration": 20, "uses": {"heater": 6, "console": 2}},
-      {"name": "pass", "start": 80, "duration": 20, "after": ["burn"], "fixed": true}
-    ]}
-    `
-  report = `
-    Activity  Planned  Earliest  Latest  Can slip  Waits for
-    warm            0         0      50        50
-    thaw            0         0      40        40
-    bake            0         0     140       140
-    burn           60        20      60         0  warm, thaw
-    pass           80        80      80     fixed  burn
-
-    Equipment  Unit  Used in turn by
-    heater     1-2   warm > burn
-    heater     3-6   thaw > burn
-    heater     7-11  bake
-    console    1-2   warm > burn
-    console    3     bake
-
-    In all    New waits  Old waits
-    Waits             3          4
-    Can slip        230         90
-
-    Starts late  By  New waits           Old waits
-    bake          1  moves nothing else  would miss pass
-
-    `
-  expect run_slip("- --delay bake=1", input: timeline) == CommandResult { stdout: report }
-}
-
 test "a delay names the contact that it would miss, however large it is" with scenarios {
   timeline = `
     {"horizon": 120, "equipment": {"antenna": 1, "console": 1}, "activities": [

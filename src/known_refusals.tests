@@ -1,0 +1,52 @@
+// Refusals that were given by the owner, in the order in which the command finds them.
+import server/scenarios
+import ./command { refusal, run_forecast }
+import ./known_timelines { antenna_and_heater, one_antenna }
+
+test "a delay can't be tried on a forecast" with scenarios {
+  progress = `{"now": 0, "activities": []}`
+  expect run_forecast(one_antenna, progress, "--delay ranging=5")
+    == refusal(2, "--delay can't be used with --progress (see --help)")
+}
+
+test "cancelled has to be true or false" with scenarios {
+  progress = `{"now": 20, "activities": [{"name": "warm", "cancelled": "yes"}]}`
+  expect run_forecast(antenna_and_heater, progress)
+    == refusal(1, `--progress: "activities[0].cancelled": must be true or false`)
+}
+
+test "a contact can't have started late" with scenarios {
+  progress = `
+    {"now": 55, "activities": [
+      {"name": "ranging", "started": 0, "ended": 20},
+      {"name": "upload", "started": 20, "ended": 40},
+      {"name": "east-pass", "started": 52}
+    ]}
+    `
+  expect run_forecast(one_antenna, progress)
+    == refusal(1, `--progress: "east-pass" is a contact, so it can only start at minute 50`)
+}
+
+test "a cancelled contact still can't have a duration" with scenarios {
+  progress = `{"now": 20, "activities": [{"name": "pass", "cancelled": true, "duration": 20}]}`
+  expect run_forecast(antenna_and_heater, progress)
+    == refusal(1, `--progress: "pass" is a contact, so it can't have a duration or a not_before`)
+}
+
+test "what has started can't be cancelled" with scenarios {
+  progress = `{"now": 20, "activities": [{"name": "calibrate", "started": 10, "cancelled": true}]}`
+  expect run_forecast(antenna_and_heater, progress)
+    == refusal(1, `--progress: "calibrate" is cancelled, so it can't have started or ended`)
+}
+
+test "an activity can't have started ahead of what a missed contact waits for" with scenarios {
+  progress = `
+    {"now": 75, "activities": [
+      {"name": "ranging", "started": 0, "ended": 20},
+      {"name": "upload", "started": 30},
+      {"name": "download", "started": 70}
+    ]}
+    `
+  expect run_forecast(one_antenna, progress)
+    == refusal(1, `--progress: "download" has started, but waits for "upload", which isn't done`)
+}
