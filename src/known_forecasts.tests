@@ -1,7 +1,7 @@
 // Forecasts that were given by the owner, in which nothing is cancelled.
 import server/scenarios { CommandResult }
 import ./command { orbit, run_forecast, run_slip }
-import ./known_timelines { one_antenna }
+import ./known_timelines { one_antenna, one_hour }
 
 test "with nothing reported at minute 0, the forecast is the plan" with scenarios {
   timeline = `
@@ -97,6 +97,30 @@ test "an activity is pushed past the horizon" with scenarios {
   expect run_slip("timeline.json --progress -", input: progress, files: [
     ("timeline.json", timeline),
   ]) == CommandResult { exit_code: 4, stdout: tables }
+}
+
+test "whatever ends past the horizon is trouble, even if it's done" with scenarios {
+  progress = `
+    {"now": 70, "activities": [
+      {"name": "ranging", "started": 0, "duration": 80},
+      {"name": "logs", "started": 0, "ended": 65}
+    ]}
+    `
+  tables = `
+    Activity  State    Planned  Start  End  Can slip  Held by
+    ranging   running        0      0   80       -30
+    logs      done           0      0   65
+    pass      missed        30     30   40     fixed  ranging
+    review    waiting       40     80   90       -30  ranging
+
+    Activity  Trouble           By  Traced to
+    ranging   past the horizon  20  ranging
+    logs      past the horizon   5  logs
+    pass      missed            50  ranging
+    review    past the horizon  30  ranging
+
+    `
+  expect run_forecast(one_hour, progress) == CommandResult { exit_code: 4, stdout: tables }
 }
 
 test "what waits for missed contacts still waits for their antenna" with scenarios {

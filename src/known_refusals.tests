@@ -1,12 +1,34 @@
-// Refusals that were given by the owner, in the order in which the command finds them.
+// Refusals that were given by the owner: first of the options, then of the timeline, and then of
+// the progress.
 import server/scenarios
-import ./command { refusal, run_forecast }
-import ./known_timelines { antenna_and_heater, one_antenna }
+import ./command { refusal, run_forecast, run_slip }
+import ./known_timelines { antenna_and_heater, one_antenna, one_hour }
 
 test "a delay can't be tried on a forecast" with scenarios {
   progress = `{"now": 0, "activities": []}`
   expect run_forecast(one_antenna, progress, "--delay ranging=5")
     == refusal(2, "--delay can't be used with --progress (see --help)")
+}
+
+test "a delay has to name an activity" with scenarios {
+  expect run_slip("- --delay nap=5", input: one_hour)
+    == refusal(2, "--delay nap=5: no activity has that name")
+}
+
+test "a missing progress is reported ahead of a malformed timeline" with scenarios {
+  expect run_slip("- --progress absent.json", input: `{"horizon": 60,`)
+    == refusal(2, `"absent.json": no such file or folder`)
+}
+
+test "a timeline can't overload its equipment for even a minute" with scenarios {
+  timeline = `
+    {"horizon": 60, "equipment": {"heater": 2}, "activities": [
+      {"name": "warm", "start": 0, "duration": 20, "uses": {"heater": 1}},
+      {"name": "bake", "start": 19, "duration": 20, "uses": {"heater": 2}}
+    ]}
+    `
+  expect run_slip("-", input: timeline)
+    == refusal(1, `"heater" has 2 units, but at minute 19 "warm" uses 1, "bake" uses 2`)
 }
 
 test "cancelled has to be true or false" with scenarios {
@@ -49,4 +71,10 @@ test "an activity can't have started ahead of what a missed contact waits for" w
     `
   expect run_forecast(one_antenna, progress)
     == refusal(1, `--progress: "download" has started, but waits for "upload", which isn't done`)
+}
+
+test "nothing can be pushed past the largest minute" with scenarios {
+  progress = `{"now": 0, "activities": [{"name": "ranging", "duration": 9223372036854775798}]}`
+  expect run_forecast(one_hour, progress)
+    == refusal(1, `--progress: "review" would end after minute 9223372036854775807`)
 }

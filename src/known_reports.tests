@@ -254,6 +254,38 @@ test "names with a comma, a `>` or a double quote are quoted in lists" with scen
   expect run_slip("- --delay 'slew, settle=5'", input: timeline) == CommandResult { stdout: report }
 }
 
+test "a name can have an `=` in it, or be the word that marks a spare unit" with scenarios {
+  timeline = `
+    {"horizon": 40, "equipment": {"heater": 3, "console": 1}, "activities": [
+      {"name": "gain=2", "start": 20, "duration": 10, "uses": {"console": 1}},
+      {"name": "aim", "start": 20, "duration": 5, "after": ["(spare)"]},
+      {"name": "(spare)", "start": 0, "duration": 10, "uses": {"heater": 1}}
+    ]}
+    `
+  report = `
+    Activity  Planned  Earliest  Latest  Can slip  Waits for
+    (spare)         0         0      25        25
+    gain=2         20         0      30        10
+    aim            20        10      35        15  (spare)
+
+    Equipment  Unit  Used in turn by
+    heater     1     "(spare)"
+    heater     2-3   (spare)
+    console    1     gain=2
+
+    In all    New waits  Old waits
+    Waits             1          1
+    Can slip         50         50
+
+    Starts late  By  New waits                    Old waits
+    gain=2       11  would pass the horizon       would pass the horizon
+    (spare)      15  moves 1 other, 5 min in all  moves 1 other, 5 min in all
+
+    `
+  expect run_slip("- --delay gain=2=11 --delay '(spare)=15'", input: timeline)
+    == CommandResult { stdout: report }
+}
+
 test "a delay names the contact that it would miss, however large it is" with scenarios {
   timeline = `
     {"horizon": 120, "equipment": {"antenna": 1, "console": 1}, "activities": [
@@ -289,4 +321,76 @@ test "a delay names the contact that it would miss, however large it is" with sc
   delays = ["ranging=100", "ranging=101", "ranging={Int.max_value()}", "west-pass=21", "logs=81"]
   options = delays.map(delay => "--delay {delay}").join(" ")
   expect run_slip("- {options}", input: timeline) == CommandResult { stdout: report }
+}
+
+test "ten sample delays are taken from across a longer timeline" with scenarios {
+  timeline = `
+    {"horizon": 180, "equipment": {"console": 1}, "activities": [
+      {"name": "step-1", "start": 0, "duration": 10, "uses": {"console": 1}},
+      {"name": "step-2", "start": 15, "duration": 10, "uses": {"console": 1}},
+      {"name": "step-3", "start": 30, "duration": 10, "uses": {"console": 1}},
+      {"name": "step-4", "start": 45, "duration": 10, "uses": {"console": 1}},
+      {"name": "step-5", "start": 60, "duration": 10, "uses": {"console": 1}},
+      {"name": "step-6", "start": 75, "duration": 10, "uses": {"console": 1}},
+      {"name": "step-7", "start": 90, "duration": 10, "uses": {"console": 1}},
+      {"name": "step-8", "start": 105, "duration": 10, "uses": {"console": 1}},
+      {"name": "step-9", "start": 120, "duration": 10, "uses": {"console": 1}},
+      {"name": "step-10", "start": 135, "duration": 10, "uses": {"console": 1}},
+      {"name": "step-11", "start": 150, "duration": 10, "uses": {"console": 1}},
+      {"name": "step-12", "start": 165, "duration": 10, "uses": {"console": 1}}
+    ]}
+    `
+  report = `
+    Activity  Planned  Earliest  Latest  Can slip  Waits for
+    step-1          0         0      60        60
+    step-2         15        10      70        55  step-1
+    step-3         30        20      80        50  step-2
+    step-4         45        30      90        45  step-3
+    step-5         60        40     100        40  step-4
+    step-6         75        50     110        35  step-5
+    step-7         90        60     120        30  step-6
+    step-8        105        70     130        25  step-7
+    step-9        120        80     140        20  step-8
+    step-10       135        90     150        15  step-9
+    step-11       150       100     160        10  step-10
+    step-12       165       110     170         5  step-11
+
+    Equipment  Unit  Used in turn by
+    console    1     step-1 > step-2 > step-3 > step-4 > step-5 > step-6 > step-7 > step-8 > step-9 > step-10 > step-11 > step-12
+
+    In all    New waits
+    Waits            11
+    Can slip        390
+
+    Starts late  By  New waits
+    step-1       10  moves 1 other, 5 min in all
+    step-2       10  moves 1 other, 5 min in all
+    step-3       10  moves 1 other, 5 min in all
+    step-4       10  moves 1 other, 5 min in all
+    step-5       10  moves 1 other, 5 min in all
+    step-7       10  moves 1 other, 5 min in all
+    step-8       10  moves 1 other, 5 min in all
+    step-9       10  moves 1 other, 5 min in all
+    step-10      10  moves 1 other, 5 min in all
+    step-11      10  moves 1 other, 5 min in all
+
+    `
+  expect run_slip("- --no-compare", input: timeline) == CommandResult { stdout: report }
+}
+
+test "a timeline with nothing in it has just the headings" with scenarios {
+  timeline = `{"horizon": 0, "equipment": {}, "activities": []}`
+  report = `
+    Activity  Planned  Earliest  Latest  Can slip  Waits for
+
+    Equipment  Unit  Used in turn by
+
+    In all    New waits  Old waits
+    Waits             0          0
+    Can slip          0          0
+
+    Starts late  By  New waits  Old waits
+
+    `
+  expect run_slip("-", input: timeline) == CommandResult { stdout: report }
 }

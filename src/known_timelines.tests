@@ -20,3 +20,12 @@ pub const antenna_and_heater = `
     {"name": "bake", "start": 70, "duration": 30, "uses": {"heater": 1}}
   ]}
   `
+
+pub const one_hour = `
+  {"horizon": 60, "equipment": {"antenna": 1}, "activities": [
+    {"name": "ranging", "start": 0, "duration": 20, "uses": {"antenna": 1}},
+    {"name": "logs", "start": 0, "duration": 10},
+    {"name": "pass", "start": 30, "duration": 10, "uses": {"antenna": 1}, "fixed": true},
+    {"name": "review", "start": 40, "duration": 10, "after": ["pass"]}
+  ]}
+  `
