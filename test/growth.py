@@ -1,14 +1,17 @@
 #!/usr/bin/env python3
 """Checks that the time that the built program, $PROGRAM, takes grows in step with the timeline."""
-import heapq
 import json
 import os
 import random
 import resource
 import subprocess
 
+from harness import Schedule, progress_options
 
-def cpu_seconds(timeline, options=("--no-compare",), exit_code=0):
+
+def cpu_seconds(timeline, make_progress=None, exit_code=0):
+    """Times the report, or else a forecast from the minute and the entries that `make_progress` returns."""
+    options = progress_options(*make_progress(timeline)) if make_progress else ["--no-compare"]
     source = json.dumps(timeline)
     before = resource.getrusage(resource.RUSAGE_CHILDREN)
     command = [os.environ["PROGRAM"], "-", *options]
@@ -17,9 +20,9 @@ def cpu_seconds(timeline, options=("--no-compare",), exit_code=0):
     return after.ru_utime + after.ru_stime - before.ru_utime - before.ru_stime
 
 
-def check_growth(label, make_timeline, measure=cpu_seconds):
+def check_growth(label, make_timeline, make_progress=None, exit_code=0):
     """Ten times the activities should take 10 times as long. If it grew with the square, it'd be 100."""
-    short, long = (measure(make_timeline(count)) for count in (10_000, 100_000))
+    short, long = (cpu_seconds(make_timeline(count), make_progress, exit_code) for count in (10_000, 100_000))
     assert long < 30 * short, f"{label}: {short:.2f} s for 10,000 activities, but {long:.2f} s for 100,000"
 
 
@@ -75,30 +78,21 @@ def line_of_tasks(count):
     return dict(horizon=count, equipment={"antenna": 1}, activities=activities)
 
 
-def forecast_seconds(timeline):
+def nothing_started(timeline):
     """Nothing has started by the horizon, so every contact is missed."""
-    entries = [dict(name=each["name"]) for each in timeline["activities"]]
-    with open("late.json", "w") as file:
-        json.dump(dict(now=timeline["horizon"], activities=entries), file)
-    return cpu_seconds(timeline, ["--progress", "late.json"], exit_code=4)
+    return timeline["horizon"], [dict(name=each["name"]) for each in timeline["activities"]]
 
 
-def cancelled_seconds(timeline):
+def middle_cancelled(timeline):
     """The first activity ends past the horizon, and all but the last of the others are cancelled."""
     first, *between, _ = timeline["activities"]
-    entries = [dict(name=first["name"], duration=timeline["horizon"] + 1)]
-    entries += [dict(name=each["name"], cancelled=True) for each in between]
-    with open("cancelled.json", "w") as file:
-        json.dump(dict(now=0, activities=entries), file)
-    return cpu_seconds(timeline, ["--progress", "cancelled.json"], exit_code=4)
+    overrun = dict(name=first["name"], duration=timeline["horizon"] + 1)
+    return 0, [overrun] + [dict(name=each["name"], cancelled=True) for each in between]
 
 
-def cancelled_contacts_seconds(timeline):
+def contacts_cancelled(timeline):
     """Every contact is cancelled, so each task that's after one is after all that it was."""
-    entries = [dict(name=each["name"], cancelled=True) for each in timeline["activities"] if each.get("fixed")]
-    with open("cancelled.json", "w") as file:
-        json.dump(dict(now=0, activities=entries), file)
-    return cpu_seconds(timeline, ["--progress", "cancelled.json"])
+    return 0, [dict(name=each["name"], cancelled=True) for each in timeline["activities"] if each.get("fixed")]
 
 
 def draw_jobs(rng, equipment):
@@ -123,26 +117,17 @@ def draw_timeline(seed, count):
     else:
         opening = []
 
-    free, running, now, latest, activities = dict(equipment), [], 0, {}, []
+    schedule, latest = Schedule(equipment), {}
     for number, (uses, series) in enumerate(opening + rng.choices(jobs, weights, k=count - len(opening))):
-        activity = dict(name=f"a{number}", duration=rng.randint(5, 40), uses=uses, fixed=rng.random() < 0.05)
-        now += rng.randint(0, longest_gap) if number >= len(opening) else 0
+        activity = dict(duration=rng.randint(5, 40), uses=uses, fixed=rng.random() < 0.05)
+        not_before = schedule.now + (rng.randint(0, longest_gap) if number >= len(opening) else 0)
         if series is not None:
             if previous := latest.get(series):
                 activity["after"] = [previous["name"]]
-                now = max(now, previous["start"] + previous["duration"])
+                not_before = max(not_before, previous["start"] + previous["duration"])
             latest[series] = activity
-        while any(free[name] < units for name, units in uses.items()):
-            end, finished = heapq.heappop(running)
-            now = max(now, end)
-            for name, units in activities[finished]["uses"].items():
-                free[name] += units
-        for name, units in uses.items():
-            free[name] -= units
-        activity["start"] = now
-        heapq.heappush(running, (now + activity["duration"], number))
-        activities.append(activity)
-    return dict(horizon=now + 100, equipment=equipment, activities=activities)
+        schedule.add(activity, not_before)
+    return schedule.timeline()
 
 
 check_growth("an idle console", with_idle_console)
@@ -150,11 +135,11 @@ for seed in range(12):
     check_growth(f"mission {seed}", lambda count: draw_timeline(seed, count))
 
 for shape in (line_of_contacts, around_one_contact, line_of_tasks):
-    check_growth(f"a forecast of {shape.__name__}", shape, forecast_seconds)
-    check_growth(f"cancelling {shape.__name__}", shape, cancelled_seconds)
+    check_growth(f"a forecast of {shape.__name__}", shape, nothing_started, exit_code=4)
+    check_growth(f"cancelling {shape.__name__}", shape, middle_cancelled, exit_code=4)
 
 for shape in (around_one_contact, ladder_of_contacts):
-    check_growth(f"cancelling the contacts in {shape.__name__}", shape, cancelled_contacts_seconds)
+    check_growth(f"cancelling the contacts in {shape.__name__}", shape, contacts_cancelled)
 
 movable, contact = (cpu_seconds(with_idle_watts(fixed)) for fixed in (False, True))
 assert contact < 6 * movable, f"{movable:.2f} s with one wait, but {contact:.2f} s with a contact's 3,000"

@@ -1,6 +1,5 @@
 #!/usr/bin/env python3
 """Runs the built program, $PROGRAM, on long timelines, and checks the rules on what it prints."""
-import heapq
 import json
 import os
 import random
@@ -8,27 +7,20 @@ import re
 import subprocess
 from collections import Counter
 
+from harness import Schedule, progress_options
+
 EQUIPMENT = {"antenna": 2, "heater": 4, "console": 6, "watts": 200}
 rng = random.Random(1)
 
 
 def make_timeline(count):
-    """Starts each activity once its equipment is free, so the timeline is workable and crowded."""
-    free, running, now, activities = dict(EQUIPMENT), [], 0, []
-    for number in range(count):
-        now += rng.randint(0, 6)
+    """A crowded timeline, in which each activity uses two kinds of equipment."""
+    schedule = Schedule(EQUIPMENT)
+    for _ in range(count):
+        not_before = schedule.now + rng.randint(0, 6)
         uses = {name: rng.randint(1, EQUIPMENT[name] // 2) for name in rng.sample(sorted(EQUIPMENT), 2)}
-        while any(free[name] < units for name, units in uses.items()):
-            end, finished = heapq.heappop(running)
-            now = max(now, end)
-            for name, units in activities[finished]["uses"].items():
-                free[name] += units
-        for name, units in uses.items():
-            free[name] -= units
-        duration = rng.randint(5, 40)
-        heapq.heappush(running, (now + duration, number))
-        activities.append(dict(name=f"a{number}", start=now, duration=duration, uses=uses, fixed=rng.random() < 0.05))
-    return dict(horizon=now + 100, equipment=EQUIPMENT, activities=activities)
+        schedule.add(dict(duration=rng.randint(5, 40), uses=uses, fixed=rng.random() < 0.05), not_before)
+    return schedule.timeline()
 
 
 def run(timeline, *options, exit_code=0):
@@ -142,9 +134,7 @@ def check_delays(timeline, columns, rows):
 
 
 def forecast(timeline, now, entries, exit_code):
-    with open("progress.json", "w") as file:
-        json.dump(dict(now=now, activities=entries), file)
-    return run(timeline, "--progress", "progress.json", exit_code=exit_code)
+    return run(timeline, *progress_options(now, entries), exit_code=exit_code)
 
 
 def check_untouched_day(timeline, windows):
