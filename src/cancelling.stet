@@ -24,40 +24,41 @@ pub proof fn harms_nothing(
   changed: Progress,
   network: Network,
   loosened: Network,
-  before: [Outlook],
-  after: [Outlook],
+  forecast: [Outlook],
+  revised: [Outlook],
   at: Size,
 ) {
-  require only_cancels(progress, changed), at < before.size
-  require are_remaining(plan, progress, network), is_forecast(network, progress, before)
-  require are_remaining(plan, changed, loosened), is_forecast(loosened, changed, after)
+  require only_cancels(progress, changed), at < forecast.size
+  require are_remaining(plan, progress, network), is_forecast(network, progress, forecast)
+  require are_remaining(plan, changed, loosened), is_forecast(loosened, changed, revised)
 
   claim if changed.statuses[at] is not :cancelled {
-    after[at].span.start <= before[at].span.start and after[at].span.end <= before[at].span.end
+    revised[at].span.start <= forecast[at].span.start
+      and revised[at].span.end <= forecast[at].span.end
   }
 
-  claim if after[at].state is :missed {
-    before[at].state is :missed and after[at].missed_by <= before[at].missed_by
+  claim if revised[at].state is :missed {
+    forecast[at].state is :missed and revised[at].missed_by <= forecast[at].missed_by
   }
 
   // A contact that's saved may clear later than when it was missed, but its waiters are planned
   // later still.
-  claim clears_at(after[at])
-    <= max(clears_at(before[at]), network.timeline.activities[at].planned.end)
+  claim clears_at(revised[at])
+    <= max(clears_at(forecast[at]), network.timeline.activities[at].planned.end)
 
   decreases at
 
-  rest = before.map(outlook => part_from(outlook, progress.now))
+  rest = forecast.map(outlook => part_from(outlook, progress.now))
   prove obeys(network.waits, rest)
   prove every wait in loosened.waits[at] { rest[wait].end <= rest[at].start } by {
     adds_no_wait(plan, progress, changed, network, loosened, at, wait)
   }
 
   prove every wait in loosened.waits[at] {
-    clears_at(after[wait])
-      <= max(clears_at(before[wait]), network.timeline.activities[at].planned.start)
+    clears_at(revised[wait])
+      <= max(clears_at(forecast[wait]), network.timeline.activities[at].planned.start)
   } by {
-    harms_nothing(plan, progress, changed, network, loosened, before, after, wait)
+    harms_nothing(plan, progress, changed, network, loosened, forecast, revised, wait)
   }
 }
 

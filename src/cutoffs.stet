@@ -6,7 +6,11 @@ import ./timeline { Activity, Minutes, Timeline }
 part proofs/cutoffs
 
 // During the search, only the first few activities have their waits.
-pub spec fn keep_cutoffs(activities: [Activity], waits: Waits, threads: [List<Thread>]) -> Bool {
+pub spec fn every_cutoff_is_kept(
+  activities: [Activity],
+  waits: Waits,
+  threads: [List<Thread>],
+) -> Bool {
   every at in 0..waits.size { keeps_cutoff(activities, waits, threads, at) }
 }
 

@@ -1,6 +1,6 @@
 // When each activity will start and end, given what has really happened.
 import ./forecast_rules {
-  are_cleared_by, blames_none_cancelled, clears_at, follow_rules, follows_rules, is_forecast,
+  are_cleared_by, blames_none_cancelled, clears_at, is_forecast_so_far, is_outlook_for, is_forecast,
   one_clears_at,
 }
 import ./network { Network }
@@ -35,7 +35,7 @@ pub fn make_forecast(network: Network, progress: Progress) -> List<Outlook> {
 
   var forecast = List<Outlook>()
   for at, activity in network.timeline.activities {
-    invariant forecast.size == at and follow_rules(network, progress, forecast)
+    invariant forecast.size == at and is_forecast_so_far(network, progress, forecast)
 
     // This is why `last_wait` needn't look through the waits of what it passes over.
     invariant are_held_until_cleared(forecast, progress.now)
@@ -65,7 +65,7 @@ fn next_outlook(
     and every wait in waits { wait < earlier.size }
   claim never panics
   claim if succeeds {
-    follows_rules(result, activity, status, now, waits, earlier)
+    is_outlook_for(result, activity, status, now, waits, earlier)
       and is_held_until_cleared(result, earlier, now)
   }
 
@@ -76,7 +76,7 @@ fn next_outlook(
   claim every other: List<Outlook> {
     if earlier.size < other.size
         and clear_together(earlier, other)
-        and follows_rules(other[earlier.size], activity, status, now, waits, other) {
+        and is_outlook_for(other[earlier.size], activity, status, now, waits, other) {
       succeeds and clears_at(result) == clears_at(other[earlier.size])
     }
   }

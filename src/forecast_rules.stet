@@ -21,7 +21,7 @@ pub spec fn one_clears_at(forecast: [Outlook], waits: [Size], minute: Int) -> Bo
   any wait in waits { wait < forecast.size and clears_at(forecast[wait]) == minute }
 }
 
-pub spec fn follows_rules(
+pub spec fn is_outlook_for(
   outlook: Outlook,
   activity: Activity,
   status: Status,
@@ -57,12 +57,12 @@ pub spec fn follows_rules(
 }
 
 // The forecast may be of just the first few activities.
-pub spec fn follow_rules(network: Network, progress: Progress, forecast: [Outlook]) -> Bool {
+pub spec fn is_forecast_so_far(network: Network, progress: Progress, forecast: [Outlook]) -> Bool {
   progress.fits(network.timeline)
     and forecast.size <= network.waits.size
     and every at, outlook in forecast {
       activity = network.timeline.activities[at]
-      follows_rules(
+      is_outlook_for(
         outlook,
         activity,
         progress.statuses[at],
@@ -74,7 +74,7 @@ pub spec fn follow_rules(network: Network, progress: Progress, forecast: [Outloo
 }
 
 pub spec fn is_forecast(network: Network, progress: Progress, forecast: [Outlook]) -> Bool {
-  forecast.size == network.waits.size and follow_rules(network, progress, forecast)
+  forecast.size == network.waits.size and is_forecast_so_far(network, progress, forecast)
 }
 
 // Nothing is held by a cancelled activity.

@@ -16,7 +16,7 @@ pub type Network { pub readonly timeline: Timeline, pub readonly waits: Waits }
 // Adds waits to the timeline's own. Returns none unless each is for an activity that's listed
 // earlier and is planned to end in time.
 pub fn Network.checked(take timeline: Timeline, added: Waits) -> Network? {
-  claim (result is not none) == fit(old timeline, added)
+  claim (result is not none) == are_valid_waits(old timeline, added)
   claim if result is some(network) {
     identical(network.timeline, old timeline) and network.is_made_of(added)
   }
@@ -43,7 +43,7 @@ pub fn Network.checked(take timeline: Timeline, added: Waits) -> Network? {
   Network { timeline, waits }
 }
 
-pub spec fn fit(timeline: Timeline, waits: Waits) -> Bool {
+pub spec fn are_valid_waits(timeline: Timeline, waits: Waits) -> Bool {
   waits.size == timeline.activities.size and every at, others in waits {
     every other in others {
       other < at and timeline.activities[other].planned.end <= timeline.activities[at].planned.start
@@ -95,7 +95,7 @@ pub spec fn Network.could_run(self, timing: [Span]) -> Bool {
 
 // **The original timeline is always allowed.**
 pub proof fn original_is_allowed(network: Network) {
-  claim network.allows(network.timeline.activities.map(activity => activity.planned))
+  claim network.allows(network.timeline.original())
 }
 
 // Each activity on the path waits for the next one.

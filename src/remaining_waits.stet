@@ -1,5 +1,5 @@
 // The waits that a forecast goes by, which are the plan's unless something is cancelled.
-import ./network { Network, fit, original_is_allowed, precedes }
+import ./network { Network, are_valid_waits, original_is_allowed, precedes }
 import ./plan { Plan, Thread, is_rising, users_are_in_order }
 import ./progress { Progress }
 
@@ -96,7 +96,7 @@ pub fn find(plan: Plan, progress: Progress) -> Network {
   }
 
   proof original_is_allowed(plan.network)
-  prove fit(plan.network.timeline, kept.map(others => others.keys()))
+  prove are_valid_waits(plan.network.timeline, kept.map(others => others.keys()))
 
   Network.checked(plan.network.timeline, kept.map(others => others.keys()))
     else panic("a unit's users are out of order")

@@ -5,7 +5,7 @@
 // activity that ends after the cutoff. `Plan.checked` decides whether the outcome is safe. The
 // claims here show that it always passes, whichever wait is thought best.
 import ./cutoffs {
-  follows_anyway, has_enough_by, have_same_history, is_released, is_within, keep_cutoffs,
+  follows_anyway, has_enough_by, have_same_history, is_released, is_within, every_cutoff_is_kept,
   keeps_cutoff, kept_by_same_history, kept_by_same_waits, new_user_keeps_history, same_cutoff,
   units_released,
 }
@@ -47,7 +47,7 @@ pub fn make_plan(take timeline: Timeline) -> Plan {
 
   // **Apart from its `after`, no contact waits for a movable activity that ends after its cutoff.**
   claim if succeeds {
-    keep_cutoffs(result.network.timeline.activities, result.network.waits, result.threads)
+    every_cutoff_is_kept(result.network.timeline.activities, result.network.waits, result.threads)
   }
 
   (waits, threads) = propose(timeline)
@@ -65,7 +65,7 @@ fn propose(timeline: Timeline) -> (Waits, List<List<Thread>>) {
     result.0.size == timeline.activities.size
       and are_proper(timeline, result.0)
       and serve_all(timeline, result.0, result.1)
-      and keep_cutoffs(timeline.activities, result.0, result.1)
+      and every_cutoff_is_kept(timeline.activities, result.0, result.1)
   }
 
   var waits = Waits(), threads = List<List<Thread>>()
@@ -85,7 +85,7 @@ fn propose(timeline: Timeline) -> (Waits, List<List<Thread>>) {
     invariant followers.size() == timeline.activities.size and followers.are_true_to(waits, at)
 
     // Each contact so far keeps its cutoff, however its units are handed on later.
-    invariant keep_cutoffs(timeline.activities, waits, threads)
+    invariant every_cutoff_is_kept(timeline.activities, waits, threads)
 
     needs = find_needs(timeline, waits, threads)
     track_distant_users(edit followers, waits, needs)

@@ -265,9 +265,9 @@ fn Day.cancelling(self, name: Str) -> Day {
 }
 
 // This doesn't use the model, so it would notice a harmful rule that the model shares.
-fn check_no_worse(before: CommandResult, after: CommandResult) {
-  expect after.exit_code == 0 or (after.exit_code, before.exit_code) == (4, 4)
-  (was, now) = (read_tables(before.stdout), read_tables(after.stdout))
+fn check_no_worse(before: CommandResult, revised: CommandResult) {
+  expect revised.exit_code == 0 or (revised.exit_code, before.exit_code) == (4, 4)
+  (was, now) = (read_tables(before.stdout), read_tables(revised.stdout))
   for at, row in now[0] {
     if row[1] == "cancelled" {
       expect not now[0].any(other => other.get(6) == row[0])

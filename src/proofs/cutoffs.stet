@@ -84,7 +84,8 @@ pub proof fn kept_by_same_waits(
   more: Waits,
   threads: [List<Thread>],
 ) {
-  require keep_cutoffs(timeline.activities, waits, threads), agree_before(waits, more, waits.size)
+  require every_cutoff_is_kept(timeline.activities, waits, threads),
+    agree_before(waits, more, waits.size)
   require more.size <= timeline.activities.size
   claim every at in 0..waits.size { keeps_cutoff(timeline.activities, more, threads, at) } by {
     same_cutoff(timeline, waits, more, threads, at)
@@ -97,10 +98,10 @@ pub proof fn kept_by_same_history(
   before: [List<Thread>],
   threads: [List<Thread>],
 ) {
-  require keep_cutoffs(timeline.activities, waits, before), threads.size == before.size
+  require every_cutoff_is_kept(timeline.activities, waits, before), threads.size == before.size
   require every kind, of_kind in threads {
     have_same_history(of_kind, before[kind], waits.size - 1)
   }
 
-  claim keep_cutoffs(timeline.activities, waits, threads)
+  claim every_cutoff_is_kept(timeline.activities, waits, threads)
 }

@@ -173,7 +173,7 @@ proof fn newest_keeps_cutoff(
   spec activities = timeline.activities
   spec at = past.size
 
-  require keep_cutoffs(activities, past, threads), at < activities.size
+  require every_cutoff_is_kept(activities, past, threads), at < activities.size
   require own == past + [activities[at].after], have_same_past(waits, own)
   require are_needs_of(activities[at], needs), are_all_complete(activities, at, needs, threads)
   require is_cutoff(activities, own, needs, cutoff)
@@ -181,7 +181,7 @@ proof fn newest_keeps_cutoff(
     activities[at].after.has(other) or is_within(activities, other, cutoff)
   }
 
-  claim keep_cutoffs(activities, waits, threads)
+  claim every_cutoff_is_kept(activities, waits, threads)
 
   kept_by_same_waits(timeline, past, waits, threads)
   same_cutoff(timeline, own, waits, threads, at)
