@@ -1,8 +1,8 @@
 // Reads a timeline's progress from JSON, and says what's wrong with one that doesn't make sense.
 import json { Json }
+import ./input { Invalid, Name, invalid }
 import ./progress { Progress, Status, is_possible, unreported }
 import ./timeline { Activity, Length, Minutes, Span, Timeline }
-import ./timeline_file { Invalid, Name }
 
 data File is Json { now: Minutes, activities: List<Entry> }
 
@@ -38,8 +38,8 @@ pub fn parse(source: [u8], timeline: Timeline) -> Progress {
       is_possible(status, timeline.activities[each], file.now)
     }
 
-    at = activity_at.get(entry.name) else fail invalid(entry, "isn't an activity")
-    if listed.has(at) { fail invalid(entry, "is listed twice") }
+    at = activity_at.get(entry.name) else fail invalid(entry.name, "isn't an activity")
+    if listed.has(at) { fail invalid(entry.name, "is listed twice") }
     listed.add(at)
 
     activity = timeline.activities[at]
@@ -50,45 +50,41 @@ pub fn parse(source: [u8], timeline: Timeline) -> Progress {
   Progress { now: file.now, statuses }
 }
 
-fn invalid(entry: Entry, problem: Str) -> Invalid {
-  Invalid { message: "\"{entry.name}\" {problem}" }
-}
-
 fn Entry.check_as_planned(self, planned: Span) {
   if @duration is not none or @not_before is not none {
-    fail invalid(self, "is a contact, so it can't have a duration or a not_before")
+    fail invalid(@name, "is a contact, so it can't have a duration or a not_before")
   }
 
   if @started is some(start) and start != planned.start {
-    fail invalid(self, "is a contact, so it can only start at minute {planned.start}")
+    fail invalid(@name, "is a contact, so it can only start at minute {planned.start}")
   }
 
   if @ended is some(end) and end != planned.end {
-    fail invalid(self, "is a contact, so it can only end at minute {planned.end}")
+    fail invalid(@name, "is a contact, so it can only end at minute {planned.end}")
   }
 }
 
 fn Entry.status(self, activity: Activity, now: Minutes) -> Status {
   if @cancelled {
     if @started is none and @ended is none { return :cancelled }
-    fail invalid(self, "is cancelled, so it can't have started or ended")
+    fail invalid(@name, "is cancelled, so it can't have started or ended")
   }
 
   duration = @duration else activity.planned.duration()
   start = @started else {
-    if @ended is not none { fail invalid(self, "has ended, but hasn't started") }
+    if @ended is not none { fail invalid(@name, "has ended, but hasn't started") }
     return :pending(@not_before else 0, duration)
   }
 
   if start > now {
-    fail invalid(self, "started later than now, which is minute {now}")
+    fail invalid(@name, "started later than now, which is minute {now}")
   }
 
   end = @ended else return :started(start, duration)
   if end > now {
-    fail invalid(self, "ended later than now, which is minute {now}")
+    fail invalid(@name, "ended later than now, which is minute {now}")
   }
 
-  if end <= start { fail invalid(self, "has to end later than it started") }
+  if end <= start { fail invalid(@name, "has to end later than it started") }
   :ended(Span { start, end })
 }

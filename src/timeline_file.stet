@@ -1,17 +1,7 @@
 // Reads a timeline from JSON, and says what's wrong with one that doesn't make sense.
 import json { Json }
-import unicode
+import ./input { Invalid, Name, invalid }
 import ./timeline { Activity, Equipment, Length, Minutes, Span, Timeline, Units }
-
-pub type Name = Text
-  where not it.is_blank(), "can't be blank",
-    it.chars.all(char => not char.is_unsafe_to_print()), "can't have control characters",
-    is_trimmed(it), "can't begin or end with white space"
-
-// `is_blank` knows the spaces that have no width, and `unicode.trim` doesn't.
-fn is_trimmed(name: Str) -> Bool {
-  unicode.trim_where(name, char => "{char}".is_blank()).size == name.size
-}
 
 data File is Json { horizon: Minutes, equipment: Map<Name, Units>, activities: List<Entry> }
 
@@ -23,8 +13,6 @@ data Entry is Json {
   uses: Map<Name, Units> = Map(),
   after: List<Name> = [],
 }
-
-pub data Invalid { message: Text }
 
 pub fn parse(source: [u8]) -> Timeline {
   claim never panics
@@ -47,9 +35,9 @@ pub fn parse(source: [u8]) -> Timeline {
       file.activities[done].start + file.activities[done].duration <= file.horizon
     }
 
-    if activity_at.has(entry.name) { fail invalid(entry, "is the name of two activities") }
+    if activity_at.has(entry.name) { fail invalid(entry.name, "is the name of two activities") }
     if entry.duration > file.horizon - entry.start {
-      fail invalid(entry, "ends after the horizon, which is minute {file.horizon}")
+      fail invalid(entry.name, "ends after the horizon, which is minute {file.horizon}")
     }
 
     activity_at[entry.name] = at
@@ -79,10 +67,6 @@ pub fn parse(source: [u8]) -> Timeline {
   Timeline(file.horizon, equipment, activities)
 }
 
-fn invalid(entry: Entry, problem: Str) -> Invalid {
-  Invalid { message: "\"{entry.name}\" {problem}" }
-}
-
 fn Entry.span(self) -> Span { Span { start: @start, end: @start + @duration } }
 
 fn Entry.find_equipment(self, equipment_at: Map<Text, Size>) -> Map<Size, Units> {
@@ -94,7 +78,7 @@ fn Entry.find_equipment(self, equipment_at: Map<Text, Size>) -> Map<Size, Units>
 
   var found = Map<Size, Units>()
   for name, units in @uses {
-    at = equipment_at.get(name) else fail invalid(self, "uses \"{name}\", which isn't equipment")
+    at = equipment_at.get(name) else fail invalid(@name, "uses \"{name}\", which isn't equipment")
     found[at] = units
   }
 
@@ -111,9 +95,9 @@ fn Entry.find_earlier(self, entries: [Entry], activity_at: Map<Text, Size>) -> L
   var found = Set<Size>()
   for name in @after {
     at = activity_at.get(name)
-      else fail invalid(self, "is after \"{name}\", which isn't an activity")
+      else fail invalid(@name, "is after \"{name}\", which isn't an activity")
     if entries[at].span().end > @start {
-      fail invalid(self, "is after \"{name}\", but starts before that ends")
+      fail invalid(@name, "is after \"{name}\", but starts before that ends")
     }
 
     found.add(at)
