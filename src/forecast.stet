@@ -5,7 +5,7 @@ import ./forecast_rules {
 }
 import ./network { Network }
 import ./progress { Progress, Status, is_possible }
-import ./timeline { Activity, Length, Minutes, Span }
+import ./timeline { Activity, Length, Minutes, Span, Timeline }
 
 pub type State = done | running | waiting | missed | cancelled
 
@@ -21,6 +21,16 @@ pub data Outlook {
 pub type Refusal =
   | out_of_turn(activity: Size, wait: Size)  // It has started, but that wait isn't done.
   | too_large(activity: Size)                // It would end after the largest minute.
+
+pub fn Refusal.message(self, timeline: Timeline) -> Text {
+  match self {
+    :out_of_turn(at, wait) => {
+      (name, other) = (timeline.activities[at].name, timeline.activities[wait].name)
+      "\"{name}\" has started, but waits for \"{other}\", which isn't done"
+    }
+    :too_large(at) => "\"{timeline.activities[at].name}\" would end after minute {Int.max_value()}"
+  }
+}
 
 pub fn make_forecast(network: Network, progress: Progress) -> List<Outlook> {
   proved require progress.fits(network.timeline)

@@ -10,6 +10,8 @@ import system
 import ./comparison
 import ./delays { Delay }
 import ./forecast
+import ./forecast_tables
+import ./latest_ends
 import ./network { Network }
 import ./old_module
 import ./plan { Plan }
@@ -73,7 +75,7 @@ fn parse_timeline(source: [u8]) -> Timeline {
 
 fn choose_waits(timeline: Timeline) -> Plan {
   threading.make_plan(timeline) catch overload {
-    fail Failure { exit_code: 1, message: report.overload_message(timeline, overload) }
+    fail Failure { exit_code: 1, message: overload.message(timeline) }
   }
 }
 
@@ -102,14 +104,12 @@ fn print_forecast(source: [u8], progress_source: [u8]) -> u8 {
 
   network = remaining_waits.find(choose_waits(timeline), progress)
   outlooks = forecast.make_forecast(network, progress) catch refusal {
-    fail Failure {
-      exit_code: 1,
-      message: "--progress: {report.refusal_message(timeline, refusal)}",
-    }
+    fail Failure { exit_code: 1, message: "--progress: {refusal.message(timeline)}" }
   }
 
+  ends = latest_ends.work_back(network, outlooks)
   troubles = trouble.find(outlooks, timeline.horizon)
-  print(report.forecast_tables(network, outlooks, troubles))
+  print(forecast_tables.full(network, outlooks, ends, troubles))
   if troubles.is_empty() { 0 } else { 4 }
 }
 

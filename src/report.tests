@@ -26,12 +26,6 @@ test "units that go through the same activities share a line" {
     """
 }
 
-test "an overload names what's using the equipment at that minute" {
-  timeline = timeline_of(100, [2], [task(0, 5, [1]), task(1, 9, [1]), task(2, 9), task(5, 9, [2])])
-  expect overload_message(timeline, Overload { kind: 0, activity: 3 })
-    == `"kit-0" has 2 units, but at minute 5 "at-1" uses 1, "at-5" uses 2`
-}
-
 test "each delay says what it moves, or what it runs into" {
   activities = [task(0, 10, [1]), task(10, 20, [1]), contact(30, 40, [1]), task(50, 60)]
   samples =

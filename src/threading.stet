@@ -11,32 +11,19 @@ import ./cutoffs {
 }
 import ./followers { Followers, awaits_by_first_step }
 import ./network { Network, Waits, are_among, awaits, lead_up, mark_awaited, still_awaits }
+import ./overload { Overload, is_overloaded }
 import ./plan {
   Plan, Thread, busy_units, busy_units_are_in_use, have_reasons, is_line, is_on, serve, serve_all,
-  share_equipment, still_serve, units_given, units_in_use,
+  share_equipment, still_serve, units_given,
 }
 import ./share { Share }
 import ./timeline { Activity, Minutes, Timeline, Units }
 
 part proofs/threading, proofs/releases
 
-// The timeline itself asks for too much of this equipment, when this activity starts.
-pub data Overload { kind: Size, activity: Size }
-
 // What an activity uses of one kind of equipment, and the threads that are free when it starts.
 data Need { kind: Size, units: Units, offers: List<Offer> }
 data Offer { thread: Size, units: Units, last_user: Size? }
-
-pub spec fn is_overloaded(timeline: Timeline, overload: Overload) -> Bool {
-  overload.kind < timeline.equipment.size
-    and overload.activity < timeline.activities.size
-    and units_in_use(
-      timeline.activities,
-      overload.kind,
-      timeline.original(),
-      timeline.activities[overload.activity].planned.start,
-    ) > timeline.equipment[overload.kind].units
-}
 
 pub fn make_plan(take timeline: Timeline) -> Plan {
   // **Every workable timeline gets waits.**
