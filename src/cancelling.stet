@@ -1,10 +1,10 @@
 // Cancelling an activity does no harm to the others.
 import ./forecast { Outlook }
 import ./forecast_rules { clears_at, is_forecast, part_from }
-import ./network { Network, obeys, precedes }
+import ./network { obeys, precedes }
 import ./plan { Plan }
 import ./progress { Progress }
-import ./remaining_waits { are_remaining, hands_over, remains, turns_are_kept }
+import ./remaining_waits { RemainingWaits, hands_over, turns_are_kept }
 
 // `changed` is the same progress, but any number of the activities that haven't started are
 // cancelled.
@@ -20,19 +20,17 @@ pub spec fn only_cancels(progress: Progress, changed: Progress) -> Bool {
 // **Nothing else starts or ends later, and a contact is only missed if it already was.**
 pub proof fn harms_nothing(
   plan: Plan,
-  progress: Progress,
-  changed: Progress,
-  network: Network,
-  loosened: Network,
+  remaining: RemainingWaits,
+  loosened: RemainingWaits,
   forecast: [Outlook],
   revised: [Outlook],
   at: Size,
 ) {
-  require only_cancels(progress, changed), at < forecast.size
-  require are_remaining(plan, progress, network), is_forecast(network, progress, forecast)
-  require are_remaining(plan, changed, loosened), is_forecast(loosened, changed, revised)
+  require only_cancels(remaining.progress, loosened.progress), at < forecast.size
+  require remaining.come_from(plan), is_forecast(remaining, forecast)
+  require loosened.come_from(plan), is_forecast(loosened, revised)
 
-  claim if changed.statuses[at] is not :cancelled {
+  claim if loosened.progress.statuses[at] is not :cancelled {
     revised[at].span.start <= forecast[at].span.start
       and revised[at].span.end <= forecast[at].span.end
   }
@@ -44,43 +42,45 @@ pub proof fn harms_nothing(
   // A contact that's saved may clear later than when it was missed, but its waiters are planned
   // later still.
   claim clears_at(revised[at])
-    <= max(clears_at(forecast[at]), network.timeline.activities[at].planned.end)
+    <= max(clears_at(forecast[at]), remaining.timeline.activities[at].planned.end)
 
   decreases at
 
-  rest = forecast.map(outlook => part_from(outlook, progress.now))
-  prove obeys(network.waits, rest)
+  rest = forecast.map(outlook => part_from(outlook, remaining.progress.now))
+  prove obeys(remaining.waits, rest)
   prove every wait in loosened.waits[at] { rest[wait].end <= rest[at].start } by {
-    adds_no_wait(plan, progress, changed, network, loosened, at, wait)
+    adds_no_wait(plan, remaining, loosened, at, wait)
   }
 
   prove every wait in loosened.waits[at] {
     clears_at(revised[wait])
-      <= max(clears_at(forecast[wait]), network.timeline.activities[at].planned.start)
+      <= max(clears_at(forecast[wait]), remaining.timeline.activities[at].planned.start)
   } by {
-    harms_nothing(plan, progress, changed, network, loosened, forecast, revised, wait)
+    harms_nothing(plan, remaining, loosened, forecast, revised, wait)
   }
 }
 
 // Each wait that remains follows from those that there were before.
 proof fn adds_no_wait(
   plan: Plan,
-  progress: Progress,
-  changed: Progress,
-  network: Network,
-  loosened: Network,
+  remaining: RemainingWaits,
+  loosened: RemainingWaits,
   at: Size,
   wait: Size,
 ) {
-  require only_cancels(progress, changed), at < loosened.waits.size, loosened.waits[at].has(wait)
-  require are_remaining(plan, progress, network), are_remaining(plan, changed, loosened)
-  claim precedes(network.waits, wait, at)
+  require only_cancels(remaining.progress, loosened.progress),
+    at < loosened.waits.size,
+    loosened.waits[at].has(wait)
+  require remaining.come_from(plan), loosened.come_from(plan)
+  claim precedes(remaining.waits, wait, at)
 
   prove every of_kind in plan.threads {
     every thread in of_kind {
-      if hands_over(thread.activities, changed, wait, at) { precedes(network.waits, wait, at) }
+      if hands_over(thread.activities, loosened.progress, wait, at) {
+        precedes(remaining.waits, wait, at)
+      }
     }
   } by {
-    turns_are_kept(plan, progress, network, thread, wait, at)
+    turns_are_kept(plan, remaining, thread, wait, at)
   }
 }

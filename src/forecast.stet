@@ -3,8 +3,8 @@ import ./forecast_rules {
   are_cleared_by, blames_none_cancelled, clears_at, is_forecast_so_far, is_outlook_for, is_forecast,
   one_clears_at,
 }
-import ./network { Network }
-import ./progress { Progress, Status, is_possible }
+import ./progress { Status, is_possible }
+import ./remaining_waits { RemainingWaits }
 import ./timeline { Activity, Length, Minutes, Span, Timeline }
 
 pub type State = done | running | waiting | missed | cancelled
@@ -32,29 +32,29 @@ pub fn Refusal.message(self, timeline: Timeline) -> Text {
   }
 }
 
-pub fn make_forecast(network: Network, progress: Progress) -> List<Outlook> {
-  proved require progress.fits(network.timeline)
+pub fn make_forecast(remaining: RemainingWaits) -> List<Outlook> {
   claim never panics
-  claim if succeeds { is_forecast(network, progress, result) }
+  claim if succeeds { is_forecast(remaining, result) }
   claim if succeeds { blames_none_cancelled(result) }
 
   // It's only refused if no forecast follows the rules.
   claim every other: List<Outlook> {
-    if is_forecast(network, progress, other) { succeeds }
+    if is_forecast(remaining, other) { succeeds }
   }
 
+  progress = remaining.progress
   var forecast = List<Outlook>()
-  for at, activity in network.timeline.activities {
-    invariant forecast.size == at and is_forecast_so_far(network, progress, forecast)
+  for at, activity in remaining.timeline.activities {
+    invariant forecast.size == at and is_forecast_so_far(remaining, forecast)
 
     // This is why `last_wait` needn't look through the waits of what it passes over.
     invariant are_held_until_cleared(forecast, progress.now)
     invariant every other: List<Outlook> {
-      if is_forecast(network, progress, other) { clear_together(forecast, other) }
+      if is_forecast(remaining, other) { clear_together(forecast, other) }
     }
 
     forecast.push(
-      next_outlook(forecast, activity, network.waits[at], progress.statuses[at], progress.now)
+      next_outlook(forecast, activity, remaining.waits[at], progress.statuses[at], progress.now)
     )
   }
 

@@ -1,11 +1,10 @@
-import ./samples { contact, network_of, task, timeline_of }
-import ./progress { unreported }
+import ./samples { contact, remaining_of, task }
+import ./progress { Progress, unreported }
 
-// The waits are just each activity's `after`. Any activity past the given statuses is unreported.
+// Any activity past the given statuses is unreported.
 fn forecast_of(activities: [Activity], now: Minutes, reported: [Status]) -> List<Outlook> {
-  network = network_of(timeline_of(100, [], activities), List.filled(activities.size, []))
   statuses = reported + activities[reported.size..].map(activity => unreported(activity))
-  make_forecast(network, Progress { now, statuses })
+  make_forecast(remaining_of(activities, Progress { now, statuses }))
 }
 
 fn outlook(state: State, start: Int, end: Int, held_by: Size? = none) -> Outlook {
@@ -86,7 +85,7 @@ test "a cancelled task or contact takes no time, before or after its planned sta
   expect contact_at(now, :cancelled) == outlook(:cancelled, now, now)
 }
 
-test "a wait for a cancelled activity stands for its own waits" {
+test "an after is followed through cancelled activities" {
   between: List<Status> = [:cancelled, each(:cancelled, :pending(0, 5))]
   expect forecast_of(past_two_contacts(), 0, [:started(0, 50), :cancelled] + between)[4]
     == outlook(:waiting, 50, 60, 0)
@@ -94,7 +93,7 @@ test "a wait for a cancelled activity stands for its own waits" {
     == outlook(:waiting, 30, 40)
 }
 
-test "an activity can have started before a cancelled wait was due, but not ahead of its waits" {
+test "an activity can have started before a cancelled one, but not ahead of that one's after" {
   rest: List<Status> = [:cancelled, :cancelled, :cancelled, :started(5, 10)]
   expect forecast_of(past_two_contacts(), 5, [ended(0, 5)] + rest)[4] == outlook(:running, 5, 15)
   expect forecast_of(past_two_contacts(), 5, [:started(0, 5)] + rest) fails :out_of_turn(4, 0)

@@ -1,9 +1,9 @@
 // The rules of a forecast, as claims state them, and what follows from them.
 import ./forecast { Outlook }
-import ./network { Network, obeys }
+import ./network { obeys }
 import ./plan { Plan, is_unshared, units_in_use, unshared_threads_keep_limit }
-import ./progress { Progress, Status }
-import ./remaining_waits { are_remaining, turns_are_kept }
+import ./progress { Status }
+import ./remaining_waits { RemainingWaits, turns_are_kept }
 import ./timeline { Activity, Minutes, Span }
 
 // When an activity stops holding up those that wait for it. A missed contact takes no time, so it
@@ -57,24 +57,23 @@ pub spec fn is_outlook_for(
 }
 
 // The forecast may be of just the first few activities.
-pub spec fn is_forecast_so_far(network: Network, progress: Progress, forecast: [Outlook]) -> Bool {
-  progress.fits(network.timeline)
-    and forecast.size <= network.waits.size
-    and every at, outlook in forecast {
-      activity = network.timeline.activities[at]
-      is_outlook_for(
-        outlook,
-        activity,
-        progress.statuses[at],
-        progress.now,
-        network.waits[at],
-        forecast,
-      )
-    }
+pub spec fn is_forecast_so_far(remaining: RemainingWaits, forecast: [Outlook]) -> Bool {
+  progress = remaining.progress
+  forecast.size <= remaining.waits.size and every at, outlook in forecast {
+    activity = remaining.timeline.activities[at]
+    is_outlook_for(
+      outlook,
+      activity,
+      progress.statuses[at],
+      progress.now,
+      remaining.waits[at],
+      forecast,
+    )
+  }
 }
 
-pub spec fn is_forecast(network: Network, progress: Progress, forecast: [Outlook]) -> Bool {
-  forecast.size == network.waits.size and is_forecast_so_far(network, progress, forecast)
+pub spec fn is_forecast(remaining: RemainingWaits, forecast: [Outlook]) -> Bool {
+  forecast.size == remaining.waits.size and is_forecast_so_far(remaining, forecast)
 }
 
 // Nothing is held by a cancelled activity.
@@ -96,15 +95,14 @@ pub spec fn times_in_use(forecast: [Outlook]) -> [Span] {
 // **From now on, no equipment is asked for more units than it has.**
 pub proof fn stays_within_limits(
   plan: Plan,
-  progress: Progress,
-  network: Network,
+  remaining: RemainingWaits,
   forecast: [Outlook],
   kind: Size,
   minute: Minutes,
 ) {
-  spec timeline = plan.network.timeline
+  spec (timeline, progress) = (remaining.timeline, remaining.progress)
 
-  require are_remaining(plan, progress, network), is_forecast(network, progress, forecast)
+  require remaining.come_from(plan), is_forecast(remaining, forecast)
   require kind < timeline.equipment.size, minute >= progress.now
 
   claim units_in_use(timeline.activities, kind, times_in_use(forecast), minute)
@@ -112,7 +110,7 @@ pub proof fn stays_within_limits(
 
   // The past may have broken the waits, but what's left of the day obeys them.
   rest = forecast.map(outlook => part_from(outlook, progress.now))
-  prove obeys(network.waits, rest)
+  prove obeys(remaining.waits, rest)
   prove every thread in plan.threads[kind] {
     every later in thread.activities {
       every earlier in thread.activities {
@@ -122,7 +120,7 @@ pub proof fn stays_within_limits(
       }
     }
   } by {
-    turns_are_kept(plan, progress, network, thread, earlier, later)
+    turns_are_kept(plan, remaining, thread, earlier, later)
   }
 
   // A cancelled user never runs, so no unit is shared.
@@ -139,47 +137,45 @@ pub spec fn part_from(outlook: Outlook, now: Minutes) -> Span {
 
 // A way for the day to go on, in which whatever hasn't started obeys its waits. Any contact that
 // hasn't started may be given up, and then takes no time, as a cancelled activity does.
-pub spec fn could_happen(network: Network, progress: Progress, timing: [Span]) -> Bool {
-  progress.fits(network.timeline)
-    and timing.size == network.waits.size
-    and every at, span in timing {
-      activity = network.timeline.activities[at]
-      match progress.statuses[at] {
-        :ended(real) => span == real
-        :started(start, duration) => span.start == start
-          and span.end >= start + duration
-          and (activity.is_fixed or span.end > progress.now)
-        :pending(not_before, duration) => span.start
-            >= max(activity.planned.start, max(progress.now, not_before))
-          and (every wait in network.waits[at] { timing[wait].end <= span.start })
-          and (activity.is_fixed or span.end >= span.start + duration)
-        :cancelled => span.start >= progress.now
-          and every wait in network.waits[at] { timing[wait].end <= span.start }
-      }
+pub spec fn could_happen(remaining: RemainingWaits, timing: [Span]) -> Bool {
+  progress = remaining.progress
+  timing.size == remaining.waits.size and every at, span in timing {
+    activity = remaining.timeline.activities[at]
+    match progress.statuses[at] {
+      :ended(real) => span == real
+      :started(start, duration) => span.start == start
+        and span.end >= start + duration
+        and (activity.is_fixed or span.end > progress.now)
+      :pending(not_before, duration) => span.start
+          >= max(activity.planned.start, max(progress.now, not_before))
+        and (every wait in remaining.waits[at] { timing[wait].end <= span.start })
+        and (activity.is_fixed or span.end >= span.start + duration)
+      :cancelled => span.start >= progress.now
+        and every wait in remaining.waits[at] { timing[wait].end <= span.start }
     }
+  }
 }
 
 // The forecast itself is one such way, with the missed contacts given up.
-pub proof fn forecast_could_happen(network: Network, progress: Progress, forecast: [Outlook]) {
-  require is_forecast(network, progress, forecast)
-  claim could_happen(network, progress, forecast.map(outlook => {
-    if outlook.state is :missed { part_from(outlook, progress.now) } else { outlook.span }
+pub proof fn forecast_could_happen(remaining: RemainingWaits, forecast: [Outlook]) {
+  require is_forecast(remaining, forecast)
+  claim could_happen(remaining, forecast.map(outlook => {
+    if outlook.state is :missed { part_from(outlook, remaining.progress.now) } else { outlook.span }
   }))
 }
 
 // **Nothing is forecast later than it has to be, and there's no way to keep a missed contact.**
 pub proof fn is_no_later_than_forced(
-  network: Network,
-  progress: Progress,
+  remaining: RemainingWaits,
   forecast: [Outlook],
   timing: [Span],
   at: Size,
 ) {
-  require is_forecast(network, progress, forecast), could_happen(network, progress, timing)
+  require is_forecast(remaining, forecast), could_happen(remaining, timing)
   require at < forecast.size
 
-  spec (activity, outlook) = (network.timeline.activities[at], forecast[at])
-  claim if progress.statuses[at] is :cancelled {
+  spec (activity, outlook) = (remaining.timeline.activities[at], forecast[at])
+  claim if remaining.progress.statuses[at] is :cancelled {
     // It has no times of its own, and whatever waits for it is planned later than it was.
     clears_at(outlook) <= max(timing[at].end, activity.planned.start)
   } else if activity.is_fixed {
@@ -194,9 +190,9 @@ pub proof fn is_no_later_than_forced(
 
   decreases at
 
-  prove every wait in network.waits[at] {
+  prove every wait in remaining.waits[at] {
     clears_at(forecast[wait]) <= max(timing[wait].end, activity.planned.start)
   } by {
-    is_no_later_than_forced(network, progress, forecast, timing, wait)
+    is_no_later_than_forced(remaining, forecast, timing, wait)
   }
 }

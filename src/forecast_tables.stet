@@ -3,22 +3,21 @@ import unicode
 import ./forecast { Outlook }
 import ./forecast_rules { is_forecast }
 import ./latest_ends { are_worked_back }
-import ./network { Network }
-import ./progress { Progress }
+import ./remaining_waits { RemainingWaits }
 import ./timeline { Timeline }
 import ./trouble { Trouble }
 
 pub fn full(
-  network: Network,
+  remaining: RemainingWaits,
   forecast: [Outlook],
   latest_ends: [Int],
   troubles: [Trouble],
 ) -> Text {
   // Nothing is printed that doesn't follow the rules.
-  proved require any progress: Progress { is_forecast(network, progress, forecast) }
-  proved require are_worked_back(network, forecast, latest_ends, 0)
+  proved require is_forecast(remaining, forecast)
+  proved require are_worked_back(remaining, forecast, latest_ends, 0)
 
-  timeline = network.timeline
+  timeline = remaining.timeline
   outlooks_table(timeline, forecast, latest_ends) + "\n" + troubles_table(timeline, troubles)
 }
 

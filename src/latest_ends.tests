@@ -1,13 +1,19 @@
 import ./forecast { make_forecast }
 import ./progress { Progress, Status }
-import ./samples { contact, network_of, task, timeline_of }
+import ./samples { contact, remaining_of, task }
 import ./timeline { Minutes, Span }
 
-// Two tasks, a contact and two more tasks, each waiting for the last.
+// Two tasks, a contact and two more tasks, each after the last.
 fn ends_of_line(now: Minutes, statuses: [Status]) -> List<Int> {
-  activities = [task(0, 10), task(10, 20), contact(40, 50), task(50, 60), task(60, 70)]
-  network = network_of(timeline_of(100, [], activities), [[], [0], [1], [2], [3]])
-  work_back(network, make_forecast(network, Progress { now, statuses }))
+  activities = [
+    task(0, 10),
+    task(10, 20, after: [0]),
+    contact(40, 50, after: [1]),
+    task(50, 60, after: [2]),
+    task(60, 70, after: [3]),
+  ]
+  remaining = remaining_of(activities, Progress { now, statuses })
+  work_back(remaining, make_forecast(remaining))
 }
 
 fn ends_with_durations(durations: [Int]) -> List<Int> {
@@ -23,7 +29,7 @@ test "a missed contact passes on the bound of whatever waits for it" {
   expect ends_with_durations([10, 31, 10, 10, 5]) == [54, 85, 85, 95, 100]
 }
 
-test "a cancelled task or contact passes on the bound of whatever waits for it" {
+test "a cancelled task or contact passes on the bound of whatever is after it" {
   ten: Status = :pending(0, 10)
   expect ends_of_line(0, [ten, :cancelled, ten, ten, ten])[0] == 40
   expect ends_of_line(0, [ten, ten, :cancelled, ten, ten])[..2] == [70, 80]

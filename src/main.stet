@@ -102,14 +102,14 @@ fn print_forecast(source: [u8], progress_source: [u8]) -> u8 {
     fail Failure { exit_code: 1, message: "--progress: {e.message}" }
   }
 
-  network = remaining_waits.find(choose_waits(timeline), progress)
-  outlooks = forecast.make_forecast(network, progress) catch refusal {
+  remaining = remaining_waits.find(choose_waits(timeline), progress)
+  outlooks = forecast.make_forecast(remaining) catch refusal {
     fail Failure { exit_code: 1, message: "--progress: {refusal.message(timeline)}" }
   }
 
-  ends = latest_ends.work_back(network, outlooks)
+  ends = latest_ends.work_back(remaining, outlooks)
   troubles = trouble.find(outlooks, timeline.horizon)
-  print(forecast_tables.full(network, outlooks, ends, troubles))
+  print(forecast_tables.full(remaining, outlooks, ends, troubles))
   if troubles.is_empty() { 0 } else { 4 }
 }
 

@@ -1,27 +1,57 @@
-// The waits that a forecast goes by, which are the plan's unless something is cancelled.
-import ./network { Network, are_valid_waits, original_is_allowed, precedes }
+// The waits that a forecast goes by, and what cancelling does to them.
+//
+// With nothing cancelled, they're the plan's. Otherwise each cancelled activity is taken out of the
+// plan's waits, and each of its units goes straight from the user before it to the user after it.
+//
+// All that's left of a cancelled activity is a link in the chains of `after`: whatever is after it
+// is still after what it was after. Copying those waits to each such activity could take the square
+// of the timeline, so the link stays, and a forecast passes through it in no time.
+import ./network { Waits, are_valid_waits, original_is_allowed, precedes }
 import ./plan { Plan, Thread, is_rising, users_are_in_order }
 import ./progress { Progress }
+import ./timeline { Timeline }
 
-pub spec fn are_remaining(plan: Plan, progress: Progress, network: Network) -> Bool {
-  identical(network.timeline, plan.network.timeline)
-    and if progress.cancels_any() {
-      every at, others in network.waits {
-        every other: Size { others.has(other) == remains(plan, progress, at, other) }
+pub type RemainingWaits {
+  pub readonly timeline: Timeline,
+  pub readonly progress: Progress,
+  pub readonly waits: Waits,
+}
+  claim @progress.fits(@timeline) and are_valid_waits(@timeline, @waits)
+
+  // Only an `after` leads to or from a cancelled activity.
+  claim every at, others in @waits {
+    every other in others {
+      @timeline.activities[at].after.has(other)
+        or not (@progress.cancels(at) or @progress.cancels(other))
+    }
+  }
+
+// These are the waits that the progress leaves of that plan's.
+pub spec fn RemainingWaits.come_from(self, plan: Plan) -> Bool {
+  identical(@timeline, plan.network.timeline)
+    and if @progress.cancels_any() {
+      every at, others in @waits {
+        every other: Size { others.has(other) == remains(plan, @progress, at, other) }
       }
     } else {
-      network.waits == plan.network.waits
+      @waits == plan.network.waits
     }
 }
 
 // Whether the activity at `at` waits for `other`, once something is cancelled.
 pub spec fn remains(plan: Plan, progress: Progress, at: Size, other: Size) -> Bool {
   at < plan.network.waits.size
+    and (stays(plan, progress, at, other)
+      or any of_kind in plan.threads { one_hands_over(of_kind, progress, other, at) })
+}
+
+// It's an `after`, or one of the plan's waits between two activities that aren't cancelled.
+spec fn stays(plan: Plan, progress: Progress, at: Size, other: Size) -> Bool {
+  at < plan.network.waits.size
     and (plan.network.timeline.activities[at].after.has(other)
       or (plan.network.waits[at].has(other)
         and not progress.cancels(at)
-        and not progress.cancels(other))
-      or any of_kind in plan.threads { one_hands_over(of_kind, progress, other, at) })
+        and not progress.cancels(other)))
 }
 
 spec fn one_hands_over(threads: [Thread], progress: Progress, giver: Size, taker: Size) -> Bool {
@@ -40,29 +70,35 @@ pub spec fn hands_over(users: [Size], progress: Progress, giver: Size, taker: Si
     }
 }
 
-// Each `after` stays, even one for a cancelled activity, and those are the only waits that such an
-// activity keeps. The forecast looks through it to them, which is far cheaper than giving a copy of
-// them to each activity that's after it.
-pub fn find(plan: Plan, progress: Progress) -> Network {
+pub fn find(plan: Plan, take progress: Progress) -> RemainingWaits {
+  proved require progress.fits(plan.network.timeline)
   claim never panics
-  claim are_remaining(plan, progress, result)
+  claim result.come_from(plan) and result.progress == old progress
 
-  if not progress.cancels_any() { return plan.network }
+  waits = if progress.cancels_any() {
+    without_cancelled(plan, progress)
+  } else {
+    plan.network.waits
+  }
+
+  RemainingWaits { timeline: plan.network.timeline, progress, waits }
+}
+
+fn without_cancelled(plan: Plan, progress: Progress) -> Waits {
+  claim never panics
+  claim are_valid_waits(plan.network.timeline, result)
+  claim every at, others in result {
+    every other: Size { others.has(other) == remains(plan, progress, at, other) }
+  }
 
   var kept = List<Set<Size>>()
   for at, others in plan.network.waits {
     invariant kept.size == at and every done, own in kept {
-      every other: Size {
-        own.has(other)
-          == (plan.network.waits[done].has(other)
-            and not progress.cancels(done)
-            and not progress.cancels(other))
-      }
+      every other: Size { own.has(other) == stays(plan, progress, done, other) }
     }
 
-    kept.push(
-      Set.of(others.filter(other => not progress.cancels(at) and not progress.cancels(other)))
-    )
+    uncancelled = others.filter(other => not progress.cancels(at) and not progress.cancels(other))
+    kept.push(Set.of(plan.network.timeline.activities[at].after + uncancelled))
   }
 
   spec own = kept
@@ -96,10 +132,7 @@ pub fn find(plan: Plan, progress: Progress) -> Network {
   }
 
   proof original_is_allowed(plan.network)
-  prove are_valid_waits(plan.network.timeline, kept.map(others => others.keys()))
-
-  Network.checked(plan.network.timeline, kept.map(others => others.keys()))
-    else panic("a unit's users are out of order")
+  kept.map(others => others.keys())
 }
 
 // Each user that isn't cancelled waits for the nearest earlier one that isn't.
@@ -152,24 +185,26 @@ proof fn remaining_is_planned(plan: Plan, progress: Progress, at: Size, other: S
 // The users of a unit that aren't cancelled still take it in turn.
 pub proof fn turns_are_kept(
   plan: Plan,
-  progress: Progress,
-  network: Network,
+  remaining: RemainingWaits,
   thread: Thread,
   earlier: Size,
   later: Size,
 ) {
-  require are_remaining(plan, progress, network),
-    any of_kind in plan.threads { of_kind.has(thread) }
+  spec progress = remaining.progress
+
+  require remaining.come_from(plan), any of_kind in plan.threads { of_kind.has(thread) }
   require earlier < later, thread.activities.has(earlier), thread.activities.has(later)
   require not progress.cancels(earlier), not progress.cancels(later)
-  claim precedes(network.waits, earlier, later)
+
+  claim precedes(remaining.waits, earlier, later)
+
   decreases later - earlier
 
   users_are_in_order(plan.network, thread.activities)
   if thread.activities.first_where(user => earlier < user < later and not progress.cancels(user))
       is some(between) {
-    turns_are_kept(plan, progress, network, thread, earlier, between)
-    turns_are_kept(plan, progress, network, thread, between, later)
+    turns_are_kept(plan, remaining, thread, earlier, between)
+    turns_are_kept(plan, remaining, thread, between, later)
   } else if progress.cancels_any() {
     prove remains(plan, progress, later, earlier)
   }

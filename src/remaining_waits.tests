@@ -13,8 +13,8 @@ fn waits_without(cancelled: [Size]) -> List<List<Size>> {
   ]
   var statuses = activities.map(activity => unreported(activity))
   for at in cancelled { statuses[at] = :cancelled }
-  network = find(make_plan(timeline_of(100, [1, 1], activities)), Progress { now: 0, statuses })
-  network.waits.map(others => others.sorted())
+  remaining = find(make_plan(timeline_of(100, [1, 1], activities)), Progress { now: 0, statuses })
+  remaining.waits.map(others => others.sorted())
 }
 
 test "with nothing cancelled, the waits are the plan's" {

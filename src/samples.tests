@@ -1,5 +1,8 @@
-// Timelines and networks for the tests.
+// Timelines and their waits, for the tests.
 import ./network { Network, Waits }
+import ./progress { Progress }
+import ./remaining_waits { RemainingWaits }
+import ./threading { make_plan }
 import ./timeline { Activity, Equipment, Span, Timeline, Units }
 
 // An activity that uses the given units of equipment 0, 1 and so on.
@@ -24,6 +27,11 @@ pub fn timeline_of(horizon: Int, units: [Int], activities: [Activity]) -> Timeli
 // The timeline's own waits, along with these.
 pub fn network_of(timeline: Timeline, added: Waits) -> Network {
   Network.checked(timeline, added) else panic("the timeline breaks one of these waits")
+}
+
+// There's no equipment, so the waits are just each activity's `after`.
+pub fn remaining_of(activities: [Activity], progress: Progress) -> RemainingWaits {
+  remaining_waits.find(make_plan(timeline_of(100, [], activities)), progress)
 }
 
 type Small = Int where 0 <= it <= 3

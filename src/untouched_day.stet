@@ -2,8 +2,9 @@
 import ./forecast { Outlook }
 import ./forecast_rules { is_forecast }
 import ./latest_ends { are_worked_back }
-import ./network { Network }
+import ./plan { Plan }
 import ./progress { Progress }
+import ./remaining_waits { RemainingWaits }
 import ./timeline { Span, Timeline }
 import ./windows
 
@@ -22,31 +23,38 @@ pub spec fn is_as_planned(timeline: Timeline, forecast: [Outlook]) -> Bool {
 }
 
 // **The plan follows the rules, so it isn't refused, and no other forecast does.**
-pub proof fn forecast_is_the_plan(network: Network, progress: Progress, forecast: [Outlook]) {
-  require is_untouched(network.timeline, progress)
-  claim is_forecast(network, progress, network.timeline.activities.map(activity => {
+pub proof fn forecast_is_the_plan(remaining: RemainingWaits, forecast: [Outlook]) {
+  require is_untouched(remaining.timeline, remaining.progress)
+  claim is_forecast(remaining, remaining.timeline.activities.map(activity => {
     Outlook { state: :waiting, span: activity.planned }
   }))
 
-  claim if is_forecast(network, progress, forecast) { is_as_planned(network.timeline, forecast) }
+  claim if is_forecast(remaining, forecast) { is_as_planned(remaining.timeline, forecast) }
 
-  if is_forecast(network, progress, forecast) {
+  if is_forecast(remaining, forecast) {
     prove every at, outlook in forecast {
-      outlook.state is :waiting and outlook.span == network.timeline.activities[at].planned
+      outlook.state is :waiting and outlook.span == remaining.timeline.activities[at].planned
     }
   }
 }
 
 // **A movable activity can then slip just as far as the report says.**
-pub proof fn can_slip_as_reported(network: Network, forecast: [Outlook], ends: [Int], at: Size) {
-  require is_as_planned(network.timeline, forecast), are_worked_back(network, forecast, ends, 0)
-  require at < forecast.size, not network.timeline.activities[at].is_fixed
+pub proof fn can_slip_as_reported(
+  plan: Plan,
+  remaining: RemainingWaits,
+  forecast: [Outlook],
+  ends: [Int],
+  at: Size,
+) {
+  require remaining.come_from(plan), is_untouched(remaining.timeline, remaining.progress)
+  require is_as_planned(remaining.timeline, forecast), are_worked_back(remaining, forecast, ends, 0)
+  require at < forecast.size, not remaining.timeline.activities[at].is_fixed
   claim ends[at] - forecast[at].span.end
-    == windows.latest(network)[at].start - network.timeline.activities[at].planned.start
+    == windows.latest(plan.network)[at].start - remaining.timeline.activities[at].planned.start
 
-  activities = network.timeline.activities
+  activities = remaining.timeline.activities
   prove every each, activity in activities { activity.planned.end <= ends[each] } by {
-    ends_no_later(network, forecast, ends, network.timeline.original(), each)
+    ends_no_later(plan, remaining, forecast, ends, remaining.timeline.original(), each)
   }
 
   // Ending everything at its latest end is allowed, so the report's latest is no earlier.
@@ -59,25 +67,27 @@ pub proof fn can_slip_as_reported(network: Network, forecast: [Outlook], ends: [
     }
   })
 
-  prove network.allows(timing)
+  prove plan.network.allows(timing)
 
   // Nor is it later, since it's an allowed timing too.
-  ends_no_later(network, forecast, ends, windows.latest(network), at)
+  ends_no_later(plan, remaining, forecast, ends, windows.latest(plan.network), at)
 }
 
 proof fn ends_no_later(
-  network: Network,
+  plan: Plan,
+  remaining: RemainingWaits,
   forecast: [Outlook],
   ends: [Int],
   timing: [Span],
   at: Size,
 ) {
-  require is_as_planned(network.timeline, forecast), are_worked_back(network, forecast, ends, 0)
-  require network.allows(timing), at < forecast.size
+  require remaining.come_from(plan), is_untouched(remaining.timeline, remaining.progress)
+  require is_as_planned(remaining.timeline, forecast), are_worked_back(remaining, forecast, ends, 0)
+  require plan.network.allows(timing), at < forecast.size
   claim timing[at].end <= ends[at]
   decreases forecast.size - at
 
   prove every waiter in at + 1..forecast.size { timing[waiter].end <= ends[waiter] } by {
-    ends_no_later(network, forecast, ends, timing, waiter)
+    ends_no_later(plan, remaining, forecast, ends, timing, waiter)
   }
 }
