@@ -1,6 +1,6 @@
 // Cancelling an activity does no harm to the others.
 import ./forecast { Outlook }
-import ./forecast_rules { clears_at, is_forecast, part_from }
+import ./forecast_rules { clears_at, is_forecast, times_from }
 import ./network { obeys, precedes }
 import ./plan { Plan }
 import ./progress { Progress }
@@ -30,13 +30,12 @@ pub proof fn harms_nothing(
   require remaining.come_from(plan), is_forecast(remaining, forecast)
   require loosened.come_from(plan), is_forecast(loosened, revised)
 
-  claim if loosened.progress.statuses[at] is not :cancelled {
-    revised[at].span.start <= forecast[at].span.start
-      and revised[at].span.end <= forecast[at].span.end
+  claim if revised[at].span() is some(span) {
+    forecast[at].span() is some(was) and span.start <= was.start and span.end <= was.end
   }
 
-  claim if revised[at].state is :missed {
-    forecast[at].state is :missed and revised[at].missed_by <= forecast[at].missed_by
+  claim if revised[at] is :missed(_, hold) {
+    forecast[at] is :missed(_, was) and hold.until <= was.until
   }
 
   // A contact that's saved may clear later than when it was missed, but its waiters are planned
@@ -46,7 +45,7 @@ pub proof fn harms_nothing(
 
   decreases at
 
-  rest = forecast.map(outlook => part_from(outlook, remaining.progress.now))
+  rest = times_from(forecast, remaining.progress.now)
   prove obeys(remaining.waits, rest)
   prove every wait in loosened.waits[at] { rest[wait].end <= rest[at].start } by {
     adds_no_wait(plan, remaining, loosened, at, wait)

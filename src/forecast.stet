@@ -1,22 +1,39 @@
 // When each activity will start and end, given what has really happened.
 import ./forecast_rules {
-  are_cleared_by, blames_none_cancelled, clears_at, is_forecast_so_far, is_outlook_for, is_forecast,
-  one_clears_at,
+  blames_none_cancelled, clears_at, is_first_clear_minute, is_forecast, is_forecast_so_far,
+  is_outlook_for, never_runs,
 }
 import ./progress { Status, is_possible }
 import ./remaining_waits { RemainingWaits }
 import ./timeline { Activity, Length, Minutes, Span, Timeline }
 
-pub type State = done | running | waiting | missed | cancelled
+// What's forecast for one activity.
+pub type Outlook =
+  | done(Span)
+  | running(Span)
+  | waiting(Span, held_by: Size?)
+  | missed(planned: Span, Hold)  // The hold lasts past the contact's start.
+  | cancelled(after: Hold)       // It's only a link, as remaining_waits.stet explains.
 
-// What's forecast for one activity. A cancelled one has an empty span, at the minute when its waits
-// have ended or else now, and passes on to its waiters whatever holds it.
-pub data Outlook {
-  state: State,
-  span: Span,
-  held_by: Size? = none,
-  missed_by: Minutes = 0,  // how late a missed contact would start
-} where missed_by <= Int.max_value() - span.start
+// The first minute that some waits leave free, and the activity that ends then. That's none if
+// they've all ended by the earliest minute that could matter.
+pub data Hold { until: Minutes, by: Size? = none }
+
+// The "Start" and "End" that are printed.
+pub fn Outlook.span(self) -> Span? {
+  match self {
+    :done(span) | :running(span) | :waiting(span, _) | :missed(span, _) => span
+    :cancelled(_) => none
+  }
+}
+
+pub fn Outlook.held_by(self) -> Size? {
+  match self {
+    :waiting(_, held_by) => held_by
+    :missed(_, hold) => hold.by
+    :done(_) | :running(_) | :cancelled(_) => none
+  }
+}
 
 pub type Refusal =
   | out_of_turn(activity: Size, wait: Size)  // It has started, but that wait isn't done.
@@ -47,8 +64,8 @@ pub fn make_forecast(remaining: RemainingWaits) -> List<Outlook> {
   for at, activity in remaining.timeline.activities {
     invariant forecast.size == at and is_forecast_so_far(remaining, forecast)
 
-    // This is why `last_wait` needn't look through the waits of what it passes over.
-    invariant are_held_until_cleared(forecast, progress.now)
+    // This is why `find_hold` needn't look past an activity that never runs.
+    invariant are_holds_true(forecast, progress.now)
     invariant every other: List<Outlook> {
       if is_forecast(remaining, other) { clear_together(forecast, other) }
     }
@@ -71,16 +88,15 @@ fn next_outlook(
 ) -> Outlook {
   proved require activity.planned.start < activity.planned.end
     and is_possible(status, activity, now)
-  proved require are_held_until_cleared(earlier, now)
-    and every wait in waits { wait < earlier.size }
+  proved require are_holds_true(earlier, now) and every wait in waits { wait < earlier.size }
   claim never panics
   claim if succeeds {
     is_outlook_for(result, activity, status, now, waits, earlier)
-      and is_held_until_cleared(result, earlier, now)
+      and is_hold_true(result, earlier, now)
   }
 
-  claim if succeeds and result.held_by is some(wait) {
-    wait < earlier.size and earlier[wait].state is not :cancelled
+  claim if succeeds and result.held_by() is some(wait) {
+    wait < earlier.size and earlier[wait] is not :cancelled(_)
   }
 
   claim every other: List<Outlook> {
@@ -94,34 +110,27 @@ fn next_outlook(
   at = earlier.size
 
   // An activity is done if it has ended by now, and otherwise its forecast ends later.
-  if status is :started(_, _) | :ended(_) and last_wait(earlier, waits, now) is some(wait) {
+  if status is :started(_, _) | :ended(_) and find_hold(earlier, waits, now).by is some(wait) {
     fail Refusal.out_of_turn(at, wait)
   }
 
   match status {
-    :ended(span) => Outlook { state: :done, span }
+    :ended(span) => :done(span)
     :started(start, duration) => {
       span = span_from(start, duration, at)
-      if span.end > now { return Outlook { state: :running, span } }
-      if activity.is_fixed { return Outlook { state: :done, span } }
-      Outlook { state: :running, span: Span { start, end: span_from(now, 1, at).end } }
+      if span.end > now { return :running(span) }
+      if activity.is_fixed { return :done(span) }
+      :running(Span { start, end: span_from(now, 1, at).end })
     }
     :pending(not_before, duration) => {
-      floor = max(activity.planned.start, max(now, not_before))
-      held_by = last_wait(earlier, waits, floor)
-      start = if held_by is some(wait) { earlier[wait].span.end } else { floor }
-      if activity.is_fixed and start > activity.planned.start {
-        missed_by = start - activity.planned.start
-        return Outlook { state: :missed, span: activity.planned, held_by, missed_by }
+      hold = find_hold(earlier, waits, max(activity.planned.start, max(now, not_before)))
+      if activity.is_fixed and hold.until > activity.planned.start {
+        return :missed(activity.planned, hold)
       }
 
-      Outlook { state: :waiting, span: span_from(start, duration, at), held_by }
+      :waiting(span_from(hold.until, duration, at), hold.by)
     }
-    :cancelled => {
-      held_by = last_wait(earlier, waits, now)
-      end = if held_by is some(wait) { earlier[wait].span.end } else { now }
-      Outlook { state: :cancelled, span: Span { start: end, end }, held_by }
-    }
+    :cancelled => :cancelled(find_hold(earlier, waits, now))
   }
 }
 
@@ -129,61 +138,48 @@ fn span_from(start: Minutes, duration: Length, at: Size) -> Span {
   Span { start, end: start.checked_add(duration) else fail Refusal.too_large(at) }
 }
 
-// The wait that ends last, if that's later than the floor. Between equals it's the one listed
-// first.
-//
-// A missed contact or a cancelled activity is passed over, and stands for all of its own waits. But
-// only the one that held it can matter. If none did, they're all done, and no floor is earlier than
-// now. So nothing is looked through twice.
-fn last_wait(forecast: [Outlook], waits: [Size], floor: Minutes) -> Size? {
+// How long these waits hold an activity that could otherwise start at the floor. Between waits that
+// end together, it's held by the one listed first.
+fn find_hold(forecast: [Outlook], waits: [Size], floor: Minutes) -> Hold {
   proved require every wait in waits { wait < forecast.size }
-  proved require any now: Minutes { now <= floor and are_held_until_cleared(forecast, now) }
+  proved require any now: Minutes { now <= floor and are_holds_true(forecast, now) }
   claim never panics
-  claim is_last(forecast, waits, floor, result)
+  claim is_first_clear_minute(forecast, waits, floor, result.until)
+  claim if result.by is none { result.until == floor } else { result.until > floor }
+  claim if result.by is some(other) { runs_until(forecast, other, result.until) }
 
-  var last: Size? = none, last_end = floor
+  var last = Hold { until: floor }
   for wait in waits {
-    invariant last_end == if last is some(other) { forecast[other].span.end } else { floor }
-
-    other = if forecast[wait].state is :missed | :cancelled {
-      forecast[wait].held_by else continue
-    } else {
-      wait
+    // What never runs passes on its own hold, so nothing is looked through twice.
+    hold = match forecast[wait] {
+      :done(span) | :running(span) | :waiting(span, _) => Hold { until: span.end, by: wait }
+      :missed(_, passed_on) | :cancelled(passed_on) => passed_on
     }
 
-    end = forecast[other].span.end
-    if end > last_end or (end == last_end and last is some(rival) and other < rival) {
-      last = other
-      last_end = end
+    other = hold.by else continue
+    if hold.until > last.until
+        or (hold.until == last.until and last.by is some(rival) and other < rival) {
+      last = hold
     }
   }
 
   last
 }
 
-spec fn is_last(forecast: [Outlook], waits: [Size], floor: Minutes, last: Size?) -> Bool {
-  match last {
-    none => are_cleared_by(forecast, waits, floor)
-    some(other) => other < forecast.size
-      and forecast[other].state is not :missed | :cancelled
-      and forecast[other].span.end > floor
-      and are_cleared_by(forecast, waits, forecast[other].span.end)
-      and one_clears_at(forecast, waits, forecast[other].span.end)
+spec fn runs_until(forecast: [Outlook], at: Size, minute: Int) -> Bool {
+  at < forecast.size and not never_runs(forecast[at]) and clears_at(forecast[at]) == minute
+}
+
+// A hold that's passed on lasts until the activity that it names ends, or until now if it names
+// none.
+spec fn is_hold_true(outlook: Outlook, forecast: [Outlook], now: Minutes) -> Bool {
+  if outlook is :missed(_, hold) | :cancelled(hold) {
+    if hold.by is some(other) { runs_until(forecast, other, hold.until) } else { hold.until == now }
   }
 }
 
-// What's passed over clears when the wait that held it ends, or now if none did.
-spec fn is_held_until_cleared(outlook: Outlook, forecast: [Outlook], now: Minutes) -> Bool {
-  outlook.state is not :missed | :cancelled or match outlook.held_by {
-    none => clears_at(outlook) == now
-    some(other) => other < forecast.size
-      and forecast[other].state is not :missed | :cancelled
-      and forecast[other].span.end == clears_at(outlook)
-  }
-}
-
-spec fn are_held_until_cleared(forecast: [Outlook], now: Minutes) -> Bool {
-  every outlook in forecast { is_held_until_cleared(outlook, forecast, now) }
+spec fn are_holds_true(forecast: [Outlook], now: Minutes) -> Bool {
+  every outlook in forecast { is_hold_true(outlook, forecast, now) }
 }
 
 spec fn clear_together(forecast: [Outlook], other: [Outlook]) -> Bool {

@@ -6,21 +6,33 @@ import ./progress { Status }
 import ./remaining_waits { RemainingWaits, turns_are_kept }
 import ./timeline { Activity, Minutes, Span }
 
-// When an activity stops holding up those that wait for it. A missed contact takes no time, so it
-// clears when it would have started. That's how it stands for all of its own waits. A cancelled
-// activity does the same, by its empty span.
-pub spec fn clears_at(outlook: Outlook) -> Int {
-  if outlook.state is :missed { outlook.span.start + outlook.missed_by } else { outlook.span.end }
+pub spec fn never_runs(outlook: Outlook) -> Bool { outlook is :missed(_, _) | :cancelled(_) }
+
+// When an activity stops holding up those that wait for it. One that never runs takes no time.
+pub spec fn clears_at(outlook: Outlook) -> Minutes {
+  match outlook {
+    :done(span) | :running(span) | :waiting(span, _) => span.end
+    :missed(_, hold) | :cancelled(hold) => hold.until
+  }
 }
 
-pub spec fn are_cleared_by(forecast: [Outlook], waits: [Size], minute: Int) -> Bool {
+spec fn are_cleared_by(forecast: [Outlook], waits: [Size], minute: Int) -> Bool {
   every wait in waits { wait < forecast.size and clears_at(forecast[wait]) <= minute }
 }
 
-pub spec fn one_clears_at(forecast: [Outlook], waits: [Size], minute: Int) -> Bool {
-  any wait in waits { wait < forecast.size and clears_at(forecast[wait]) == minute }
+// This is the first minute, from the floor on, by which all of the waits have cleared.
+pub spec fn is_first_clear_minute(
+  forecast: [Outlook],
+  waits: [Size],
+  floor: Int,
+  minute: Int,
+) -> Bool {
+  floor <= minute
+    and are_cleared_by(forecast, waits, minute)
+    and (minute == floor or any wait in waits { clears_at(forecast[wait]) == minute })
 }
 
+// The outlook follows the rules, for an activity with this status and these waits.
 pub spec fn is_outlook_for(
   outlook: Outlook,
   activity: Activity,
@@ -29,31 +41,28 @@ pub spec fn is_outlook_for(
   waits: [Size],
   forecast: [Outlook],
 ) -> Bool {
-  (state, span) = (outlook.state, outlook.span)
-  (not activity.is_fixed or status is :cancelled or span == activity.planned) and match status {
-    :ended(real) => are_cleared_by(forecast, waits, now) and state is :done and span == real
-    :started(start, duration) => are_cleared_by(forecast, waits, now)
-      and span.start == start
-      and (activity.is_fixed or span.end == max(start + duration, now + 1))
-      and if span.end <= now { state is :done } else { state is :running }
-    :pending(not_before, duration) => {
-      floor = max(activity.planned.start, max(now, not_before))
-      start = span.start + outlook.missed_by
-      floor <= start
-        and are_cleared_by(forecast, waits, start)
-        and (start == floor or one_clears_at(forecast, waits, start))
-        and span.end == span.start + duration
-        and if outlook.missed_by > 0 {
-          state is :missed and activity.is_fixed
-        } else {
-          state is :waiting
+  (not activity.is_fixed or status is :cancelled or outlook.span() == activity.planned)
+    and match status {
+      :ended(real) => are_cleared_by(forecast, waits, now) and outlook == :done(real)
+      :started(start, duration) => are_cleared_by(forecast, waits, now)
+        and outlook is :done(span) | :running(span)
+        and span.start == start
+        and (activity.is_fixed or span.end == max(start + duration, now + 1))
+        and (outlook is :done(_)) == (span.end <= now)
+      :pending(not_before, duration) => {
+        floor = max(activity.planned.start, max(now, not_before))
+        match outlook {
+          :waiting(span, _) => is_first_clear_minute(forecast, waits, floor, span.start)
+            and span.end == span.start + duration
+          :missed(_, hold) => is_first_clear_minute(forecast, waits, floor, hold.until)
+            and activity.is_fixed
+            and hold.until > activity.planned.start
+          :done(_) | :running(_) | :cancelled(_) => false
         }
+      }
+      :cancelled =>
+        outlook is :cancelled(hold) and is_first_clear_minute(forecast, waits, now, hold.until)
     }
-    :cancelled => state is :cancelled
-      and now <= span.start == span.end
-      and are_cleared_by(forecast, waits, span.end)
-      and (span.end == now or one_clears_at(forecast, waits, span.end))
-  }
 }
 
 // The forecast may be of just the first few activities.
@@ -79,16 +88,15 @@ pub spec fn is_forecast(remaining: RemainingWaits, forecast: [Outlook]) -> Bool 
 // Nothing is held by a cancelled activity.
 pub spec fn blames_none_cancelled(forecast: [Outlook]) -> Bool {
   every at, outlook in forecast {
-    if outlook.held_by is some(wait) { wait < at and forecast[wait].state is not :cancelled }
+    if outlook.held_by() is some(wait) { wait < at and forecast[wait] is not :cancelled(_) }
   }
 }
 
-// When each activity has its equipment. A missed contact never does, and nor does an empty span.
+// When each activity has its equipment. For one that never runs, that's an empty span.
 pub spec fn times_in_use(forecast: [Outlook]) -> [Span] {
-  forecast.map(outlook => if outlook.state is :missed {
-    Span { start: 0, end: 0 }
-  } else {
-    outlook.span
+  forecast.map(outlook => match outlook {
+    :done(span) | :running(span) | :waiting(span, _) => span
+    :missed(_, hold) | :cancelled(hold) => Span { start: hold.until, end: hold.until }
   })
 }
 
@@ -109,7 +117,7 @@ pub proof fn stays_within_limits(
     <= timeline.equipment[kind].units
 
   // The past may have broken the waits, but what's left of the day obeys them.
-  rest = forecast.map(outlook => part_from(outlook, progress.now))
+  rest = times_from(forecast, progress.now)
   prove obeys(remaining.waits, rest)
   prove every thread in plan.threads[kind] {
     every later in thread.activities {
@@ -130,9 +138,9 @@ pub proof fn stays_within_limits(
     == units_in_use(timeline.activities, kind, rest, minute)
 }
 
-pub spec fn part_from(outlook: Outlook, now: Minutes) -> Span {
-  end = max(clears_at(outlook), now)
-  Span { start: if outlook.state is :missed { end } else { max(outlook.span.start, now) }, end }
+// The part of each activity's time in use that's still to come.
+pub spec fn times_from(forecast: [Outlook], now: Minutes) -> [Span] {
+  times_in_use(forecast).map(span => Span { start: max(span.start, now), end: max(span.end, now) })
 }
 
 // A way for the day to go on, in which whatever hasn't started obeys its waits. Any contact that
@@ -159,9 +167,7 @@ pub spec fn could_happen(remaining: RemainingWaits, timing: [Span]) -> Bool {
 // The forecast itself is one such way, with the missed contacts given up.
 pub proof fn forecast_could_happen(remaining: RemainingWaits, forecast: [Outlook]) {
   require is_forecast(remaining, forecast)
-  claim could_happen(remaining, forecast.map(outlook => {
-    if outlook.state is :missed { part_from(outlook, remaining.progress.now) } else { outlook.span }
-  }))
+  claim could_happen(remaining, times_in_use(forecast))
 }
 
 // **Nothing is forecast later than it has to be, and there's no way to keep a missed contact.**
@@ -175,18 +181,15 @@ pub proof fn is_no_later_than_forced(
   require at < forecast.size
 
   spec (activity, outlook) = (remaining.timeline.activities[at], forecast[at])
-  claim if remaining.progress.statuses[at] is :cancelled {
-    // It has no times of its own, and whatever waits for it is planned later than it was.
-    clears_at(outlook) <= max(timing[at].end, activity.planned.start)
-  } else if activity.is_fixed {
-    outlook.span.start <= timing[at].start and outlook.span == activity.planned
-  } else {
-    outlook.span.start <= timing[at].start and outlook.span.end <= timing[at].end
+  claim if outlook.span() is some(span) {
+    span.start <= timing[at].start
+      and if activity.is_fixed { span == activity.planned } else { span.end <= timing[at].end }
   }
 
-  claim if outlook.state is :missed {
-    activity.planned.start < activity.planned.start + outlook.missed_by <= timing[at].start
-  }
+  claim if outlook is :missed(_, hold) { activity.planned.start < hold.until <= timing[at].start }
+
+  // Whatever is after a cancelled activity is planned later than it was.
+  claim if outlook is :cancelled(hold) { hold.until <= max(timing[at].end, activity.planned.start) }
 
   decreases at
 

@@ -27,31 +27,39 @@ fn outlooks_table(timeline: Timeline, forecast: [Outlook], latest_ends: [Int]) -
     ["Activity", "State", "Planned", "Start", "End", "Can slip", "Held by"],
   ]
   for at, outlook in forecast {
-    if outlook.state is :cancelled {
-      rows.push([activities[at].name, outlook.state.name, "{activities[at].planned.start}"])
+    span = outlook.span() else {
+      rows.push([activities[at].name, state_of(outlook), "{activities[at].planned.start}"])
       continue
     }
 
     can_slip: Text = if activities[at].is_fixed {
       "fixed"
-    } else if outlook.state is :done {
+    } else if outlook is :done(_) {
       ""
     } else {
-      "{latest_ends[at] - outlook.span.end}"
+      "{latest_ends[at] - span.end}"
     }
 
     rows.push([
       activities[at].name,
-      outlook.state.name,
+      state_of(outlook),
       "{activities[at].planned.start}",
-      "{outlook.span.start}",
-      "{outlook.span.end}",
+      "{span.start}",
+      "{span.end}",
       can_slip,
-      if outlook.held_by is some(wait) { activities[wait].name } else { "" },
+      if outlook.held_by() is some(wait) { activities[wait].name } else { "" },
     ])
   }
 
   unicode.format_table(rows, [:left, :left, :right, :right, :right, :right])
+}
+
+table state_of(outlook: Outlook) -> Str {
+  :done(_)       => "done"
+  :running(_)    => "running"
+  :waiting(_, _) => "waiting"
+  :missed(_, _)  => "missed"
+  :cancelled(_)  => "cancelled"
 }
 
 fn troubles_table(timeline: Timeline, troubles: [Trouble]) -> Text {

@@ -5,7 +5,7 @@ import ./remaining_waits { RemainingWaits }
 
 // Works back through the waits from the horizon and the contacts that are kept, with the forecast's
 // durations. It stops at whatever has started, so an end means nothing for an activity that's done.
-// For a missed contact or a cancelled activity, it's when its own waits have to end.
+// One that never runs takes no time, so it just passes its latest end back.
 pub fn work_back(remaining: RemainingWaits, forecast: [Outlook]) -> List<Int> {
   proved require is_forecast(remaining, forecast)
   claim never panics
@@ -17,11 +17,11 @@ pub fn work_back(remaining: RemainingWaits, forecast: [Outlook]) -> List<Int> {
     invariant are_worked_back(remaining, forecast, ends, at)
     invariant every each, end in ends { end - clears_at(forecast[each]) >= -Int.max_value() }
 
-    latest_start = match outlook.state {
-      :done | :running => continue
-      :missed | :cancelled => ends[at]
-      :waiting if remaining.timeline.activities[at].is_fixed => outlook.span.start
-      :waiting => ends[at] - outlook.span.duration()
+    latest_start = match outlook {
+      :done(_) | :running(_) => continue
+      :missed(_, _) | :cancelled(_) => ends[at]
+      :waiting(span, _) if remaining.timeline.activities[at].is_fixed => span.start
+      :waiting(span, _) => ends[at] - span.duration()
     }
 
     spec before = ends
@@ -49,11 +49,11 @@ pub spec fn needs_waits_by(
   is_fixed: Bool,
   end: Int,
 ) -> Int {
-  match outlook.state {
-    :done | :running => remaining.timeline.horizon
-    :missed | :cancelled => end
-    :waiting if is_fixed => outlook.span.start
-    :waiting => end - (outlook.span.end - outlook.span.start)
+  match outlook {
+    :done(_) | :running(_) => remaining.timeline.horizon
+    :missed(_, _) | :cancelled(_) => end
+    :waiting(span, _) if is_fixed => span.start
+    :waiting(span, _) => end - (span.end - span.start)
   }
 }
 

@@ -20,18 +20,17 @@ pub fn find(forecast: [Outlook], horizon: Minutes) -> List<Trouble> {
   var sources = List<Size>()  // For each activity, where following `held_by` stops.
   for activity, outlook in forecast {
     invariant sources.size == activity and every at, source in sources {
-      source <= at
-        and (forecast[at].state is :cancelled or forecast[source].state is not :cancelled)
+      source <= at and (forecast[at] is :cancelled(_) or forecast[source] is not :cancelled(_))
     }
 
-    traced_to = if outlook.held_by is some(wait) { sources[wait] } else { activity }
+    traced_to = if outlook.held_by() is some(wait) { sources[wait] } else { activity }
     sources.push(traced_to)
 
-    if outlook.state is :missed {
-      found.push(Trouble { activity, kind: :missed, minutes: outlook.missed_by, traced_to })
-    } else if outlook.state is not :cancelled and outlook.span.end > horizon {
-      minutes = outlook.span.end - horizon
-      found.push(Trouble { activity, kind: :past_horizon, minutes, traced_to })
+    if outlook is :missed(planned, hold) {
+      minutes = hold.until - planned.start
+      found.push(Trouble { activity, kind: :missed, minutes, traced_to })
+    } else if outlook.span() is some(span) and span.end > horizon {
+      found.push(Trouble { activity, kind: :past_horizon, minutes: span.end - horizon, traced_to })
     }
   }
 
@@ -41,7 +40,7 @@ pub fn find(forecast: [Outlook], horizon: Minutes) -> List<Trouble> {
 spec fn involve_none_cancelled(troubles: [Trouble], forecast: [Outlook]) -> Bool {
   every trouble in troubles {
     trouble.traced_to <= trouble.activity < forecast.size
-      and forecast[trouble.activity].state is not :cancelled
-      and forecast[trouble.traced_to].state is not :cancelled
+      and forecast[trouble.activity] is not :cancelled(_)
+      and forecast[trouble.traced_to] is not :cancelled(_)
   }
 }

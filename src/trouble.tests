@@ -1,11 +1,12 @@
+import ./forecast { Hold }
 import ./timeline { Span }
 
 test "trouble is traced along what held it, and may be its own source" {
-  forecast = [
-    Outlook { state: :done, span: Span { start: 0, end: 101 } },
-    Outlook { state: :running, span: Span { start: 0, end: 100 } },
-    Outlook { state: :waiting, span: Span { start: 100, end: 130 }, held_by: 1 },
-    Outlook { state: :missed, span: Span { start: 50, end: 60 }, held_by: 2, missed_by: 80 },
+  forecast: List<Outlook> = [
+    :done(Span { start: 0, end: 101 }),
+    :running(Span { start: 0, end: 100 }),
+    :waiting(Span { start: 100, end: 130 }, 1),
+    :missed(Span { start: 50, end: 60 }, Hold { until: 130, by: 2 }),
   ]
 
   expect find(forecast, 100) == [
@@ -16,10 +17,10 @@ test "trouble is traced along what held it, and may be its own source" {
   expect find(forecast[..3], 130).is_empty()
 }
 
-test "a cancelled activity isn't trouble, even if its waits end past the horizon" {
-  forecast = [
-    Outlook { state: :running, span: Span { start: 0, end: 130 } },
-    Outlook { state: :cancelled, span: Span { start: 130, end: 130 }, held_by: 0 },
+test "a cancelled activity isn't trouble, even if its after ends past the horizon" {
+  forecast: List<Outlook> = [
+    :running(Span { start: 0, end: 130 }),
+    :cancelled(Hold { until: 130, by: 0 }),
   ]
 
   expect find(forecast, 100)

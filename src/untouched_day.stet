@@ -18,7 +18,7 @@ pub spec fn is_untouched(timeline: Timeline, progress: Progress) -> Bool {
 
 pub spec fn is_as_planned(timeline: Timeline, forecast: [Outlook]) -> Bool {
   forecast.size == timeline.activities.size and every at, outlook in forecast {
-    outlook.state is :waiting and outlook.span == timeline.activities[at].planned
+    outlook is :waiting(span, _) and span == timeline.activities[at].planned
   }
 }
 
@@ -26,14 +26,14 @@ pub spec fn is_as_planned(timeline: Timeline, forecast: [Outlook]) -> Bool {
 pub proof fn forecast_is_the_plan(remaining: RemainingWaits, forecast: [Outlook]) {
   require is_untouched(remaining.timeline, remaining.progress)
   claim is_forecast(remaining, remaining.timeline.activities.map(activity => {
-    Outlook { state: :waiting, span: activity.planned }
+    Outlook.waiting(activity.planned, none)
   }))
 
   claim if is_forecast(remaining, forecast) { is_as_planned(remaining.timeline, forecast) }
 
   if is_forecast(remaining, forecast) {
     prove every at, outlook in forecast {
-      outlook.state is :waiting and outlook.span == remaining.timeline.activities[at].planned
+      outlook is :waiting(span, _) and span == remaining.timeline.activities[at].planned
     }
   }
 }
@@ -49,8 +49,9 @@ pub proof fn can_slip_as_reported(
   require remaining.come_from(plan), is_untouched(remaining.timeline, remaining.progress)
   require is_as_planned(remaining.timeline, forecast), are_worked_back(remaining, forecast, ends, 0)
   require at < forecast.size, not remaining.timeline.activities[at].is_fixed
-  claim ends[at] - forecast[at].span.end
-    == windows.latest(plan.network)[at].start - remaining.timeline.activities[at].planned.start
+  claim forecast[at].span() is some(span)
+    and ends[at] - span.end
+      == windows.latest(plan.network)[at].start - remaining.timeline.activities[at].planned.start
 
   activities = remaining.timeline.activities
   prove every each, activity in activities { activity.planned.end <= ends[each] } by {
