@@ -3,7 +3,7 @@
 // Following the newest activity's waits back answers for all recent activities at once. But a unit
 // can lie idle for the rest of the timeline, and going back to its last user every time would take
 // far too long. So what waits for such a user is worked out forwards, and just once.
-import ./network { Waits, awaits, lead_up }
+import ./network { Waits, awaits, awaits_by_first_step, lead_up }
 
 // For each activity that's tracked, a mark for itself, and then one for each later activity, which
 // says whether that waits for it.
@@ -96,20 +96,4 @@ proof fn marks_are_true(waits: Waits, user: Size, marks: [Bool]) {
   }
 
   awaits_by_first_step(waits, user + marks.size, user)
-}
-
-// `awaits` is defined by the last wait on the way. The first one will do as well.
-pub proof fn awaits_by_first_step(waits: Waits, at: Size, user: Size) {
-  require lead_up(waits), at < waits.size
-  claim awaits(waits, at, user)
-    == any other in waits[at] { other == user or awaits(waits, other, user) }
-
-  decreases max(at - user, 0)
-
-  prove every waiter in user + 1..at {
-    awaits(waits, at, waiter)
-      == any other in waits[at] { other == waiter or awaits(waits, other, waiter) }
-  } by {
-    awaits_by_first_step(waits, at, waiter)
-  }
 }

@@ -135,6 +135,22 @@ pub spec fn awaits(waits: Waits, at: Int, other: Int) -> Bool {
   }
 }
 
+// `awaits` is defined by the last wait on the way. The first one will do as well.
+pub proof fn awaits_by_first_step(waits: Waits, at: Size, user: Size) {
+  require lead_up(waits), at < waits.size
+  claim awaits(waits, at, user)
+    == any other in waits[at] { other == user or awaits(waits, other, user) }
+
+  decreases max(at - user, 0)
+
+  prove every waiter in user + 1..at {
+    awaits(waits, at, waiter)
+      == any other in waits[at] { other == waiter or awaits(waits, other, waiter) }
+  } by {
+    awaits_by_first_step(waits, at, waiter)
+  }
+}
+
 pub proof fn awaited_precedes(waits: Waits, at: Size, other: Size) {
   require awaits(waits, at, other)
   claim precedes(waits, other, at)

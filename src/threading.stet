@@ -5,25 +5,25 @@
 // activity that ends after the cutoff. `Plan.checked` decides whether the outcome is safe. The
 // claims here show that it always passes, whichever wait is thought best.
 import ./cutoffs {
-  follows_anyway, has_enough_by, have_same_history, is_released, is_within, every_cutoff_is_kept,
-  keeps_cutoff, kept_by_same_history, kept_by_same_waits, new_user_keeps_history, same_cutoff,
-  units_released,
+  every_cutoff_is_kept, follows_anyway, has_enough_by, have_same_history, is_within,
+  kept_by_same_history, kept_by_same_waits, new_user_keeps_history, same_cutoff,
 }
-import ./followers { Followers, awaits_by_first_step }
-import ./network { Network, Waits, are_among, awaits, lead_up, mark_awaited, still_awaits }
+import ./followers { Followers }
+import ./needs {
+  Need, Offer, are_all_complete, are_from_earlier_users, are_needs_of, can_be_met, describe,
+  describe_all, find_needs, is_offering, offered, released,
+}
+import ./network {
+  Network, Waits, are_among, awaits, awaits_by_first_step, lead_up, mark_awaited, still_awaits,
+}
 import ./overload { Overload, is_overloaded }
 import ./plan {
-  Plan, Thread, busy_units, busy_units_are_in_use, have_reasons, is_line, is_on, serve, serve_all,
-  share_equipment, still_serve, units_given,
+  Plan, Thread, have_reasons, is_line, is_on, serve, serve_all, still_serve, units_given,
 }
 import ./share { Share }
 import ./timeline { Activity, Minutes, Timeline, Units }
 
 part proofs/threading, proofs/releases
-
-// What an activity uses of one kind of equipment, and the threads that are free when it starts.
-data Need { kind: Size, units: Units, offers: List<Offer> }
-data Offer { thread: Size, units: Units, last_user: Size? }
 
 pub fn make_plan(take timeline: Timeline) -> Plan {
   // **Every workable timeline gets waits.**
@@ -109,84 +109,6 @@ fn propose(timeline: Timeline) -> (Waits, List<List<Thread>>) {
 
   (waits, threads)
 }
-
-// The needs of the first activity that has no waits yet.
-fn find_needs(timeline: Timeline, waits: Waits, threads: [List<Thread>]) -> List<Need> {
-  proved require waits.size < timeline.activities.size and serve_all(timeline, waits, threads)
-  claim never panics
-  claim if fails Overload(overload) { is_overloaded(timeline, overload) }
-  claim if succeeds {
-    are_needs_of(timeline.activities[waits.size], result)
-      and can_be_met(result, waits.size)
-      and describe_all(result, threads)
-      and are_all_complete(timeline.activities, waits.size, result, threads)
-      and every need in result {
-        are_from_earlier_users(timeline.activities, waits.size, need.offers)
-      }
-  }
-
-  at = waits.size
-  var needs = List<Need>()
-  uses = timeline.activities[at].uses
-  for kind, units in uses {
-    invariant every need in needs {
-      uses.get(need.kind) == need.units and not _rest.has(need.kind)
-    }
-
-    need = Need { kind, units, offers: free_threads(timeline, at, threads[kind]) }
-    proof busy_units_are_in_use(timeline, waits, kind, threads[kind])
-    if need.shortfall() > 0 { fail Overload { kind, activity: at } }
-
-    // This is why any wait that's added is one of the old module's.
-    proof offers_are_from_earlier_users(timeline, waits, need, threads[kind])
-    needs.push(need)
-  }
-
-  needs
-}
-
-fn free_threads(timeline: Timeline, at: Size, threads: [Thread]) -> List<Offer> {
-  proved require at < timeline.activities.size
-  proved require every thread in threads {
-    every user in thread.activities { user < at }
-  }
-
-  claim never panics
-  claim describe(result, threads)
-  claim are_complete(timeline.activities, at, result, threads)
-  claim every offer in result {
-    if offer.last_user is some(user) {
-      user < at and timeline.activities[user].planned.end <= timeline.activities[at].planned.start
-    }
-  }
-
-  claim offered(result)
-      + busy_units(threads, timeline.original(), timeline.activities[at].planned.start)
-    == threads.sum(thread => thread.units)
-
-  activities = timeline.activities
-  var offers = List<Offer>()
-  for position, thread in threads {
-    last_user = thread.activities.last()
-    if last_user is some(user) and activities[user].planned.end > activities[at].planned.start {
-      continue
-    }
-
-    offers.push(Offer { thread: position, units: thread.units, last_user })
-  }
-
-  offers
-}
-
-fn Need.shortfall(self) -> Int {
-  proved require offered(@offers) <= Int.max_value()
-  claim never panics
-  claim result == max(@units - offered(@offers), 0)
-
-  max(@units - @offers.sum(offer => offer.units), 0)
-}
-
-fn Need.last_users(self) -> List<Size> { @offers.filter_map(offer => offer.last_user) }
 
 // Looking back this far for each offer costs about as much as weighing the offers does.
 const look_back_per_offer = 4

@@ -10,17 +10,6 @@ spec fn are_free(activities: [Activity], at: Size, needs: [Need]) -> Bool {
   every need in needs { are_from_earlier_users(activities, at, need.offers) }
 }
 
-// How many of the offered units are released by `minute`, for the newest activity.
-spec fn released(activities: [Activity], waits: Waits, offers: [Offer], minute: Int) -> Int {
-  offers.sum(offer => {
-    if is_released(activities, waits, waits.size - 1, offer.last_user, minute) {
-      offer.units
-    } else {
-      0
-    }
-  })
-}
-
 spec fn are_released(activities: [Activity], waits: Waits, needs: [Need], minute: Int) -> Bool {
   every need in needs {
     need.units <= released(activities, waits, need.offers, minute)
@@ -134,29 +123,6 @@ proof fn released_offers_will_do(
   } by {
     awaits_by_first_step(own, at, user)
     still_awaits(own, waits, at, user)
-  }
-}
-
-// The offers leave out no unit that could count as released for the activity at `at`.
-spec fn are_complete(activities: [Activity], at: Size, offers: [Offer], threads: [Thread]) -> Bool {
-  every waits: Waits {
-    every minute: Int {
-      if waits.size == at + 1 {
-        released(activities, waits, offers, minute)
-          == units_released(activities, waits, threads, at, minute)
-      }
-    }
-  }
-}
-
-spec fn are_all_complete(
-  activities: [Activity],
-  at: Size,
-  needs: [Need],
-  threads: [List<Thread>],
-) -> Bool {
-  every need in needs {
-    need.kind < threads.size and are_complete(activities, at, need.offers, threads[need.kind])
   }
 }
 

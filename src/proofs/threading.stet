@@ -11,56 +11,6 @@ spec fn are_proper(timeline: Timeline, waits: Waits) -> Bool {
   }
 }
 
-spec fn is_earlier_user(activities: [Activity], at: Size, user: Size) -> Bool {
-  user < at < activities.size
-    and activities[user].planned.end <= activities[at].planned.start
-    and share_equipment(activities[at], activities[user])
-}
-
-spec fn offered(offers: [Offer]) -> Int { offers.sum(offer => offer.units) }
-
-// Each offer describes a thread of its own.
-spec fn describe(offers: [Offer], threads: [Thread]) -> Bool {
-  (every offer in offers {
-    offer.thread < threads.size
-      and offer.units == threads[offer.thread].units
-      and offer.last_user == threads[offer.thread].activities.last()
-  })
-    and every later, offer in offers {
-      every earlier in 0..later { offers[earlier].thread != offer.thread }
-    }
-}
-
-spec fn describe_all(needs: [Need], threads: [List<Thread>]) -> Bool {
-  every need in needs {
-    need.kind < threads.size and describe(need.offers, threads[need.kind])
-  }
-}
-
-// There's one need for each kind of equipment that the activity uses.
-spec fn are_needs_of(activity: Activity, needs: [Need]) -> Bool {
-  (every need in needs { activity.uses.get(need.kind) == need.units })
-    and (every kind, _ in activity.uses {
-      any need in needs { need.kind == kind }
-    })
-    and every later, need in needs {
-      every earlier in 0..later { needs[earlier].kind != need.kind }
-    }
-}
-
-// The offers are enough, and their users come before the activity at `at`.
-spec fn can_be_met(needs: [Need], at: Int) -> Bool {
-  every need in needs {
-    need.units <= offered(need.offers) <= Int.max_value() and every offer in need.offers {
-      if offer.last_user is some(user) { user < at }
-    }
-  }
-}
-
-spec fn is_offering(need: Need, user: Size) -> Bool {
-  any offer in need.offers { offer.last_user == user }
-}
-
 spec fn is_costless(waits: Waits, offer: Offer) -> Bool {
   offer.last_user is not some(user) or awaits(waits, waits.size - 1, user)
 }
@@ -99,27 +49,6 @@ spec fn are_met(waits: Waits, needs: [Need]) -> Bool {
 // Only the newest activity's waits differ.
 spec fn have_same_past(waits: Waits, other: Waits) -> Bool {
   waits.size == other.size and every at in 0..waits.size - 1 { waits[at] == other[at] }
-}
-
-spec fn are_from_earlier_users(activities: [Activity], at: Size, offers: [Offer]) -> Bool {
-  every offer in offers {
-    if offer.last_user is some(user) { is_earlier_user(activities, at, user) }
-  }
-}
-
-// A thread's last user was given its units, so it uses that equipment.
-proof fn offers_are_from_earlier_users(
-  timeline: Timeline,
-  waits: Waits,
-  need: Need,
-  threads: [Thread],
-) {
-  require serve(timeline, waits, need.kind, threads), describe(need.offers, threads)
-  claim every offer in need.offers {
-    if offer.last_user is some(user) {
-      user < waits.size and timeline.activities[user].uses.has(need.kind)
-    }
-  }
 }
 
 // How many of the first `count` activities aren't among these.
