@@ -1,9 +1,12 @@
-// Remembers what waits for an activity, directly or through others, as the search goes on.
+// Remembers what waits for an activity, directly or through others, as the search goes on. This is
+// only for speed: which activities are tracked never changes an answer.
 //
 // Following the newest activity's waits back answers for all recent activities at once. But a unit
 // can lie idle for the rest of the timeline, and going back to its last user every time would take
 // far too long. So what waits for such a user is worked out forwards, and just once.
+import ./needs { Need, Offer, can_be_met }
 import ./network { Waits, awaits, awaits_by_first_step, lead_up }
+import ./plan { Thread }
 
 // For each activity that's tracked, a mark for itself, and then one for each later activity, which
 // says whether that waits for it.
@@ -33,7 +36,7 @@ pub fn Followers.new(activities: Size) -> Followers {
 }
 
 // Brings the marks for `user` up to the end of the waits.
-pub fn Followers.track(edit self, waits: Waits, user: Size) {
+fn Followers.track(edit self, waits: Waits, user: Size) {
   proved require user < waits.size and lead_up(waits) and @are_true_to(waits, waits.size)
   claim never panics
   claim @are_true_to(waits, waits.size) and @size() == (old self).size()
@@ -47,7 +50,7 @@ pub fn Followers.track(edit self, waits: Waits, user: Size) {
   }
 }
 
-pub fn Followers.forget(edit self, user: Size) {
+fn Followers.forget(edit self, user: Size) {
   proved require user < @size()
 
   @marks[user] = []
@@ -59,7 +62,7 @@ pub spec fn Followers.reach(self, user: Size) -> Int {
 }
 
 // It has been tracked up to the activity at `at`.
-pub fn Followers.is_tracked(self, user: Size, at: Size) -> Bool {
+fn Followers.is_tracked(self, user: Size, at: Size) -> Bool {
   proved require user < at <= @size()
   claim never panics
   claim result == (@reach(user) == at)
@@ -76,6 +79,71 @@ pub fn Followers.is_awaited(self, waits: Waits, user: Size) -> Bool {
 
   proof marks_are_true(waits, user, @marks[user])
   is_any_marked(waits[waits.size - 1], user, @marks[user])
+}
+
+// Looking back this far for each offer costs about as much as weighing the offers does.
+const look_back_per_offer = 4
+
+// Tracks the users that are too far to look back to.
+pub fn Followers.track_distant_users(edit self, waits: Waits, needs: [Need]) {
+  proved require lead_up(waits) and can_be_met(needs, waits.size)
+  proved require @are_true_to(waits, waits.size)
+  claim never panics
+  claim @are_true_to(waits, waits.size) and @size() == (old self).size()
+
+  users = needs.flat_map(need => need.last_users())
+  for user in users {
+    if (waits.size - user) / look_back_per_offer > users.size { @track(waits, user) }
+  }
+}
+
+// Frees the marks of the users from whom the newest activity took their last units of some kind.
+pub fn Followers.forget_replaced_users(
+  edit self,
+  waits: Waits,
+  needs: [Need],
+  threads: [List<Thread>],
+) {
+  proved require waits.size > 0 and @are_true_to(waits, waits.size - 1)
+  proved require can_be_met(needs, waits.size - 1)
+    and every need in needs { need.kind < threads.size }
+  claim never panics
+  claim @are_true_to(waits, waits.size - 1) and @size() == (old self).size()
+
+  for need in needs {
+    tracked = need.last_users().filter(user => @is_tracked(user, waits.size - 1))
+    if tracked.is_empty() { continue }
+
+    holders = Set.of(threads[need.kind].filter_map(thread => thread.activities.last()))
+    for user in tracked {
+      if not holders.has(user) { @forget(user) }
+    }
+  }
+}
+
+// How far the activity at `at` looks back. Marks cost a step for each offer and each of its waits,
+// so with many of both, looking back is quicker even for a user that's tracked.
+pub fn Followers.look_back_limit(self, needs: [Need], at: Size, wait_count: Size) -> Size {
+  proved require can_be_met(needs, at) and at <= @size()
+  claim never panics
+  claim result <= at and every need in needs { @are_tracked_before(need.offers, result, at) }
+
+  var first = at
+  for need in needs {
+    for offer in need.offers {
+      user = offer.last_user else continue
+      if user >= first { continue }
+      if not @is_tracked(user, at) or (at - user) / need.offers.size < wait_count { first = user }
+    }
+  }
+
+  first
+}
+
+pub spec fn Followers.are_tracked_before(self, offers: [Offer], first: Size, at: Size) -> Bool {
+  every offer in offers {
+    if offer.last_user is some(user) and user < first { @reach(user) == at }
+  }
 }
 
 fn is_any_marked(others: [Size], user: Size, marks: [Bool]) -> Bool {

@@ -4,18 +4,17 @@
 // or through others. Waits are only added until enough units are like that, and never for a movable
 // activity that ends after the cutoff. `Plan.checked` decides whether the outcome is safe. The
 // claims here show that it always passes, whichever wait is thought best.
+import ./costless { are_met, costless_offers, costless_offers_will_do, costless_part, is_costless }
 import ./cutoffs {
   every_cutoff_is_kept, follows_anyway, has_enough_by, have_same_history, is_within,
   kept_by_same_history, kept_by_same_waits, new_user_keeps_history, same_cutoff,
 }
 import ./followers { Followers }
 import ./needs {
-  Need, Offer, are_all_complete, are_from_earlier_users, are_needs_of, can_be_met, describe,
-  describe_all, find_needs, is_offering, offered, released,
+  Need, are_all_complete, are_from_earlier_users, are_needs_of, can_be_met, describe, find_needs,
+  is_offering, offered, released,
 }
-import ./network {
-  Network, Waits, are_among, awaits, awaits_by_first_step, lead_up, mark_awaited, still_awaits,
-}
+import ./network { Network, Waits, are_among, awaits, awaits_by_first_step, lead_up, still_awaits }
 import ./overload { Overload, is_overloaded }
 import ./plan {
   Plan, Thread, have_reasons, is_line, is_on, serve, serve_all, still_serve, units_given,
@@ -75,7 +74,7 @@ fn propose(timeline: Timeline) -> (Waits, List<List<Thread>>) {
     invariant every_cutoff_is_kept(timeline.activities, waits, threads)
 
     needs = find_needs(timeline, waits, threads)
-    track_distant_users(edit followers, waits, needs)
+    followers.track_distant_users(waits, needs)
     spec past = waits
     waits.push(activity.after)
     spec own = waits
@@ -104,93 +103,10 @@ fn propose(timeline: Timeline) -> (Waits, List<List<Thread>>) {
     }
 
     proof kept_by_same_history(timeline, waits, before, threads)
-    forget_replaced_users(edit followers, waits, costless, threads)
+    followers.forget_replaced_users(waits, costless, threads)
   }
 
   (waits, threads)
-}
-
-// Looking back this far for each offer costs about as much as weighing the offers does.
-const look_back_per_offer = 4
-
-// Tracks the users that are too far to look back to. Which are tracked only affects the speed.
-fn track_distant_users(edit followers: Followers, waits: Waits, needs: [Need]) {
-  proved require lead_up(waits) and can_be_met(needs, waits.size)
-  proved require followers.are_true_to(waits, waits.size)
-  claim never panics
-  claim followers.are_true_to(waits, waits.size) and followers.size() == (old followers).size()
-
-  users = needs.flat_map(need => need.last_users())
-  for user in users {
-    if (waits.size - user) / look_back_per_offer > users.size { followers.track(waits, user) }
-  }
-}
-
-// Frees the marks of the users from whom the newest activity took their last units of some kind.
-fn forget_replaced_users(
-  edit followers: Followers,
-  waits: Waits,
-  needs: [Need],
-  threads: [List<Thread>],
-) {
-  proved require waits.size > 0 and followers.are_true_to(waits, waits.size - 1)
-  proved require can_be_met(needs, waits.size - 1)
-    and every need in needs { need.kind < threads.size }
-  claim never panics
-  claim followers.are_true_to(waits, waits.size - 1) and followers.size() == (old followers).size()
-
-  for need in needs {
-    tracked = need.last_users().filter(user => followers.is_tracked(user, waits.size - 1))
-    if tracked.is_empty() { continue }
-
-    holders = Set.of(threads[need.kind].filter_map(thread => thread.activities.last()))
-    for user in tracked {
-      if not holders.has(user) { followers.forget(user) }
-    }
-  }
-}
-
-// The newest activity's needs, with just the offers that its waits already make safe.
-fn costless_offers(waits: Waits, followers: Followers, needs: [Need]) -> List<Need> {
-  proved require waits.size > 0 and lead_up(waits) and can_be_met(needs, waits.size - 1)
-  proved require followers.are_true_to(waits, waits.size - 1)
-  claim never panics
-  claim are_costless_parts(waits, needs, result)
-  claim every need in result { offered(need.offers) <= Int.max_value() }
-
-  at = waits.size - 1
-  first = look_back_limit(followers, needs, at, waits[at].size)
-  is_awaited = mark_awaited(waits, first, at)
-  needs.map(need => Need {
-    kind: need.kind,
-    units: need.units,
-    offers: need.offers.filter(offer => {
-      user = offer.last_user else return true
-      if user < first { followers.is_awaited(waits, user) } else { is_awaited[user - first] }
-    }),
-  })
-}
-
-// How far the activity at `at` looks back. Marks cost a step for each offer and each of its waits,
-// so with many of both, looking back is quicker even for a user that's tracked.
-fn look_back_limit(followers: Followers, needs: [Need], at: Size, wait_count: Size) -> Size {
-  proved require can_be_met(needs, at) and at <= followers.size()
-  claim never panics
-  claim result <= at
-    and every need in needs { are_tracked_before(followers, need.offers, result, at) }
-
-  var first = at
-  for need in needs {
-    for offer in need.offers {
-      user = offer.last_user else continue
-      if user >= first { continue }
-      if not followers.is_tracked(user, at) or (at - user) / need.offers.size < wait_count {
-        first = user
-      }
-    }
-  }
-
-  first
 }
 
 // The latest that a movable activity may end, if the newest is to be given a wait for it. For a

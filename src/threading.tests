@@ -129,11 +129,11 @@ test "no new wait follows from the others" (sketches: List<Sketch>) {
 fn draw_need(kind: Size, users: Size, edit rng: random.Rng) -> Need {
   step = [1, 1, 1_000_003, (1 << 31) + 1, Int.max_value() / 64][rng.below(5)]
   steps = [1, 2, 3, 4, 6, 12][rng.below(6)]
-  var offers = List<Offer>()
+  var offers = List<needs.Offer>()
   for user in 0..users {
     units = rng.below(steps + 1) * step + if rng.below(8) == 0 { rng.below(3) - 1 } else { 0 }
     if units > 0 {
-      offers.push(Offer { thread: offers.size, units, last_user: user })
+      offers.push(needs.Offer { thread: offers.size, units, last_user: user })
     }
   }
 

@@ -11,28 +11,6 @@ spec fn are_proper(timeline: Timeline, waits: Waits) -> Bool {
   }
 }
 
-spec fn is_costless(waits: Waits, offer: Offer) -> Bool {
-  offer.last_user is not some(user) or awaits(waits, waits.size - 1, user)
-}
-
-spec fn are_tracked_before(followers: Followers, offers: [Offer], first: Size, at: Size) -> Bool {
-  every offer in offers {
-    if offer.last_user is some(user) and user < first { followers.reach(user) == at }
-  }
-}
-
-spec fn costless_part(waits: Waits, need: Need) -> [Offer] {
-  need.offers.filter(offer => is_costless(waits, offer))
-}
-
-spec fn are_costless_parts(waits: Waits, needs: [Need], parts: [Need]) -> Bool {
-  parts.size == needs.size and every position, need in needs {
-    parts[position].kind == need.kind
-      and parts[position].units == need.units
-      and parts[position].offers == costless_part(waits, need)
-  }
-}
-
 // The need is met already, or all of its offers that the cutoff allows are costless.
 spec fn no_wait_helps(activities: [Activity], need: Need, costless: Need, cutoff: Int) -> Bool {
   costless.units <= offered(costless.offers) or every offer in need.offers {
@@ -40,10 +18,6 @@ spec fn no_wait_helps(activities: [Activity], need: Need, costless: Need, cutoff
       is_offering(costless, user)
     }
   }
-}
-
-spec fn are_met(waits: Waits, needs: [Need]) -> Bool {
-  every need in needs { need.units <= offered(costless_part(waits, need)) }
 }
 
 // Only the newest activity's waits differ.
@@ -79,19 +53,4 @@ proof fn newest_has_no_units(
   }
 
   still_serve(timeline, past, waits, threads)
-}
-
-proof fn costless_offers_will_do(
-  activity: Activity,
-  waits: Waits,
-  needs: [Need],
-  costless: [Need],
-  threads: [List<Thread>],
-) {
-  require are_needs_of(activity, needs), describe_all(needs, threads)
-  require are_met(waits, needs), are_costless_parts(waits, needs, costless)
-  claim are_needs_of(activity, costless) and describe_all(costless, threads)
-  claim every need in costless {
-    need.units <= offered(need.offers) and every offer in need.offers { is_costless(waits, offer) }
-  }
 }
