@@ -1,5 +1,5 @@
 // What the search's next activity needs of each kind of equipment, and the units that are on offer.
-import ./cutoffs { is_released, units_released }
+import ./cutoff_rules { is_released, units_released }
 import ./network { Waits }
 import ./overload { Overload, is_overloaded }
 import ./plan { Thread, busy_units, busy_units_are_in_use, serve, serve_all, share_equipment }

@@ -189,6 +189,11 @@ pub spec fn are_among(waits: Waits, more: Waits) -> Bool {
   }
 }
 
+// Only the last activity's waits differ.
+pub spec fn have_same_past(waits: Waits, other: Waits) -> Bool {
+  waits.size == other.size and every at in 0..waits.size - 1 { waits[at] == other[at] }
+}
+
 // Marks what the activity at `at` waits for, directly or through others. It only looks back as far
 // as `first`, so mark 0 is for that activity.
 pub fn mark_awaited(waits: Waits, first: Size, at: Size) -> List<Bool> {

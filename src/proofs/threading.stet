@@ -20,11 +20,6 @@ spec fn no_wait_helps(activities: [Activity], need: Need, costless: Need, cutoff
   }
 }
 
-// Only the newest activity's waits differ.
-spec fn have_same_past(waits: Waits, other: Waits) -> Bool {
-  waits.size == other.size and every at in 0..waits.size - 1 { waits[at] == other[at] }
-}
-
 // How many of the first `count` activities aren't among these.
 spec fn left_out(others: [Size], count: Size) -> Int {
   range_list(0, count).count(at => not any other in others { other == at })
