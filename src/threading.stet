@@ -1,9 +1,15 @@
 // Threads the activities through the units of equipment, in order of their planned starts.
 //
-// A unit costs an activity nothing if it's unused, or if its last user is already awaited, directly
-// or through others. Waits are only added until enough units are like that, and never for a movable
-// activity that ends after the cutoff. `Plan.checked` decides whether the outcome is safe. The
-// claims here show that it always passes, whichever wait is thought best.
+// For each activity, the search:
+// 1. finds what it needs, and the units that are free when it starts (needs.stet);
+// 2. works out its cutoff, if it's a contact (cutoffs.stet);
+// 3. adds the most useful wait that the cutoff allows (best_wait.stet), until enough of those units
+//    need no more (costless.stet);
+// 4. drops any wait that a later one has made needless, and hands the units over.
+//
+// `Plan.checked` decides whether the outcome is safe. The claims here show that it always passes,
+// whichever wait is thought best.
+import ./best_wait { most_useful_wait }
 import ./costless { are_met, costless_offers, costless_offers_will_do, costless_part, is_costless }
 import ./cutoff_rules { every_cutoff_is_kept, is_within }
 import ./cutoffs {
@@ -17,7 +23,6 @@ import ./overload { Overload, is_overloaded }
 import ./plan {
   Plan, Thread, have_reasons, is_line, is_on, serve, serve_all, still_serve, units_given,
 }
-import ./share { Share }
 import ./timeline { Activity, Minutes, Timeline }
 
 part proofs/threading
@@ -143,117 +148,6 @@ fn add_waits(
   prove every need in needs { need.units <= offered(costless_part(waits, need)) } by {
     released_offers_will_do(activities, old waits, waits, need, cutoff)
   }
-}
-
-// Chooses the user that frees the largest share of what's still missing, over all kinds of
-// equipment, so that one wait can do for several. Between equals, a fixed contact is best, as it
-// passes on no delay, and then the one that ends first, as it leaves the longest gap.
-fn most_useful_wait(
-  activities: [Activity],
-  needs: [Need],
-  costless: [Need],
-  cutoff: Minutes,
-) -> Size? {
-  proved require costless.size == needs.size and can_be_met(needs, activities.size)
-  proved require every need in costless { offered(need.offers) <= Int.max_value() }
-  claim never panics
-  claim if result is some(user) {
-    is_within(activities, user, cutoff) and any position, need in needs {
-      is_offering(need, user) and not is_offering(costless[position], user)
-    }
-  }
-
-  claim if result is none {
-    every position, need in needs { no_wait_helps(activities, need, costless[position], cutoff) }
-  }
-
-  var shares = Map<Size, Share>()
-  for position, need in needs {
-    invariant every user, _ in shares {
-      is_within(activities, user, cutoff) and any done, each in needs {
-        is_offering(each, user) and not is_offering(costless[done], user)
-      }
-    }
-
-    invariant if shares.is_empty() {
-      every done in 0..position {
-        no_wait_helps(activities, needs[done], costless[done], cutoff)
-      }
-    }
-
-    missing = costless[position].shortfall()
-    if missing == 0 { continue }
-
-    held = held_back(need, costless[position])
-    for user, units in held {
-      invariant if shares.is_empty() {
-        (every done in 0..position {
-          no_wait_helps(activities, needs[done], costless[done], cutoff)
-        })
-          and every other, _ in held {
-            _rest.has(other) or not is_within(activities, other, cutoff)
-          }
-      }
-
-      if not activities[user].is_fixed and activities[user].planned.end > cutoff { continue }
-      edit share = shares.get_or_insert(user, Share.zero())
-      share = share.plus(min(units, missing), missing)
-    }
-  }
-
-  var largest = Share.zero(), best: Size? = none
-  for user, share in shares {
-    invariant if best is some(other) { shares.has(other) }
-    invariant best is not none or every other, _ in shares { _rest.has(other) }
-
-    if best is some(rival) {
-      order = share.compare(largest)
-      if order < 0 or (order == 0 and tie_rank(activities, rival) < tie_rank(activities, user)) {
-        continue
-      }
-    }
-
-    largest = share
-    best = user
-  }
-
-  best
-}
-
-fn tie_rank(activities: [Activity], user: Size) -> (Bool, Minutes, Size) {
-  (not activities[user].is_fixed, activities[user].planned.end, user)
-}
-
-// The units that would become costless by waiting for each user.
-fn held_back(need: Need, costless: Need) -> Map<Size, Int> {
-  proved require offered(need.offers) <= Int.max_value()
-  claim never panics
-  claim every _, units in result { units >= 0 }
-  claim every user: Size {
-    result.has(user) == (is_offering(need, user) and not is_offering(costless, user))
-  }
-
-  var held = Map<Size, Int>()
-  for done, offer in need.offers {
-    invariant every _, units in held { 0 <= units <= offered(need.offers[..done]) }
-    invariant every user: Size {
-      held.has(user) == any each in need.offers[..done] { each.last_user == user }
-    }
-
-    if offer.last_user is some(user) { held.get_or_insert(user, 0) += offer.units }
-  }
-
-  for done, offer in costless.offers {
-    invariant every user: Size {
-      held.has(user)
-        == (is_offering(need, user)
-          and not any each in costless.offers[..done] { each.last_user == user })
-    }
-
-    if offer.last_user is some(user) { _ = held.swap_remove(user) }
-  }
-
-  held
 }
 
 // A later choice can make an earlier one needless. The first `own` waits are the timeline's.

@@ -11,15 +11,6 @@ spec fn are_proper(timeline: Timeline, waits: Waits) -> Bool {
   }
 }
 
-// The need is met already, or all of its offers that the cutoff allows are costless.
-spec fn no_wait_helps(activities: [Activity], need: Need, costless: Need, cutoff: Int) -> Bool {
-  costless.units <= offered(costless.offers) or every offer in need.offers {
-    if offer.last_user is some(user) and is_within(activities, user, cutoff) {
-      is_offering(costless, user)
-    }
-  }
-}
-
 // How many of the first `count` activities aren't among these.
 spec fn left_out(others: [Size], count: Size) -> Int {
   range_list(0, count).count(at => not any other in others { other == at })
