@@ -1,7 +1,10 @@
 // Sample delays, and how far they spread.
 import ./network { Network, precedes }
+import ./obstacles {
+  Floor, Obstacle, comes_from_a_floor, first_obstacle, is_unavoidable, runs_into,
+}
 import ./timeline { Minutes, Span, Timeline }
-import ./windows { Floor, Obstacle, is_missed, is_no_later, runs_into }
+import ./windows { is_no_later }
 
 pub data Delay { activity: Size, minutes: Minutes }
 
@@ -47,22 +50,6 @@ pub spec fn has_delay(timeline: Timeline, timing: [Span], delay: Delay) -> Bool 
   }
 }
 
-// Every way of running the delayed timeline meets the obstacle. If that's a contact, it's the late
-// activity itself, or has to follow it.
-pub spec fn is_stopped_by(network: Network, delay: Delay, obstacle: Obstacle) -> Bool {
-  (every timing: List<Span> {
-    if network.could_run(timing) and has_delay(network.timeline, timing, delay) {
-      runs_into(network.timeline, timing, obstacle)
-    }
-  })
-    and match obstacle {
-      :contact(at) => at < network.waits.size
-        and network.timeline.activities[at].is_fixed
-        and (at == delay.activity or precedes(network.waits, delay.activity, at))
-      :horizon => true
-    }
-}
-
 spec fn delayed_starts(timeline: Timeline, delay: Delay) -> [Floor] {
   range_list(0, timeline.activities.size).map(at => {
     Floor(timeline.activities[at].planned.start)
@@ -70,9 +57,32 @@ spec fn delayed_starts(timeline: Timeline, delay: Delay) -> [Floor] {
   })
 }
 
-// The activity at `at` is a contact, and the delay would make it late.
-spec fn would_miss(network: Network, delay: Delay, at: Size) -> Bool {
-  is_missed(network, delayed_starts(network.timeline, delay), at)
+// What stops this delay, if anything does.
+pub spec fn obstacle_to(network: Network, delay: Delay) -> Obstacle? {
+  first_obstacle(network, delayed_starts(network.timeline, delay))
+}
+
+// **Every way of running the delayed timeline meets the obstacle.** If that's a contact, it's the
+// late activity itself, or has to follow it.
+pub proof fn obstacle_is_real(network: Network, delay: Delay, obstacle: Obstacle) {
+  require obstacle_to(network, delay) == obstacle
+  claim every timing: List<Span> {
+    if network.could_run(timing) and has_delay(network.timeline, timing, delay) {
+      runs_into(network.timeline, timing, obstacle)
+    }
+  }
+
+  claim if obstacle is :contact(at) {
+    at < network.waits.size
+      and network.timeline.activities[at].is_fixed
+      and (at == delay.activity or precedes(network.waits, delay.activity, at))
+  }
+
+  floors = delayed_starts(network.timeline, delay)
+  is_unavoidable(network, floors, obstacle)
+  if obstacle is :contact(at) {
+    comes_from_a_floor(network, floors, at, network.timeline.activities[at].planned.start)
+  }
 }
 
 // Starts one activity late, and pushes back whatever has to wait for it.
@@ -89,12 +99,8 @@ pub fn timing_after(network: Network, delay: Delay) -> List<Span> {
     }
   }
 
-  claim if fails Obstacle(obstacle) { is_stopped_by(network, delay, obstacle) }
-
-  claim if fails :contact(named) { would_miss(network, delay, named) }
-  claim every at in 0..network.waits.size {
-    if would_miss(network, delay, at) { fails :contact(named) and named <= at }
-  }
+  claim if fails Obstacle(obstacle) { obstacle_to(network, delay) == obstacle }
+  claim if succeeds { obstacle_to(network, delay) is none }
 
   var floors = network.timeline.activities.map(activity => Floor(activity.planned.start))
   floors[delay.activity] += Floor(delay.minutes)
@@ -142,13 +148,9 @@ pub fn spread(network: Network, delay: Delay) -> Spread {
     }
   }
 
-  claim if fails Obstacle(obstacle) { is_stopped_by(network, delay, obstacle) }
-
   // **A delay that would miss a contact always says so, and names the first that's listed.**
-  claim if fails :contact(named) { would_miss(network, delay, named) }
-  claim every at in 0..network.waits.size {
-    if would_miss(network, delay, at) { fails :contact(named) and named <= at }
-  }
+  claim if fails Obstacle(obstacle) { obstacle_to(network, delay) == obstacle }
+  claim if succeeds { obstacle_to(network, delay) is none }
 
   timing = timing_after(network, delay)
   var moved = 0, minutes: i128 = 0

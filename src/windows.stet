@@ -1,64 +1,13 @@
 // How early and how late each activity can start.
-import ./network { Network, original_is_allowed, precedes }
-import ./timeline { Minutes, Span, Timeline }
-
-// What stops a timeline from slipping any further.
-pub type Obstacle = contact(Size) | horizon
-
-// The minute before which an activity can't start. A delay can put it past the largest Int.
-pub type Floor = u64
-
-pub spec fn starts_from(timing: [Span], floors: [Floor]) -> Bool {
-  timing.size == floors.size and every at, floor in floors { floor <= timing[at].start }
-}
+import ./network { Network, original_is_allowed }
+import ./obstacles { Floor, Obstacle, first_obstacle, starts_after, starts_from }
+import ./timeline { Minutes, Span }
 
 pub spec fn is_no_later(timing: [Span], other: [Span]) -> Bool {
   timing.size <= other.size and every at, span in timing { span.start <= other[at].start }
 }
 
-pub spec fn runs_into(timeline: Timeline, timing: [Span], obstacle: Obstacle) -> Bool {
-  match obstacle {
-    :contact(at) => at < timing.size
-      and at < timeline.activities.size
-      and timeline.activities[at].is_fixed
-      and timing[at].start > timeline.activities[at].planned.start
-    :horizon => any span in timing { span.end > timeline.horizon }
-  }
-}
-
-// The activity at `at`, or one that it has to follow, has a floor that's past its planned start.
-pub spec fn is_held_up(network: Network, floors: [Floor], at: Size) -> Bool {
-  floors.size == network.waits.size and any source, floor in floors {
-    floor > network.timeline.activities[source].planned.start
-      and (source == at or precedes(network.waits, source, at))
-  }
-}
-
-// Its floor or its waits keep the activity at `at` from starting by this minute. These minutes are
-// exact, so they may pass the largest Int.
-spec fn starts_after(network: Network, floors: [Floor], at: Size, minute: Int) -> Bool {
-  decreases at
-
-  activities = network.timeline.activities
-  at < floors.size
-    and at < activities.size
-    and (floors[at] > minute
-      or (activities[at].is_fixed and activities[at].planned.start > minute)
-      or any other in network.waits[at] {
-        other < at
-          and starts_after(network, floors, other, minute - activities[other].planned.duration())
-      })
-}
-
-// The activity at `at` is a contact that can't be on time.
-pub spec fn is_missed(network: Network, floors: [Floor], at: Size) -> Bool {
-  at < network.waits.size
-    and network.timeline.activities[at].is_fixed
-    and starts_after(network, floors, at, network.timeline.activities[at].planned.start)
-}
-
-// Starts each activity as soon as its floor and its waits let it. If that misses any contacts, it
-// names the first, even if something has passed the horizon by then.
+// Starts each activity as soon as its floor and its waits let it.
 pub fn soonest(network: Network, floors: [Floor]) -> List<Span> {
   require floors.size == network.waits.size
   claim if succeeds { network.allows(result) and starts_from(result, floors) }
@@ -70,25 +19,8 @@ pub fn soonest(network: Network, floors: [Floor]) -> List<Span> {
     }
   }
 
-  // There's no way around the obstacle that it names.
-  claim if fails Obstacle(obstacle) {
-    every other: List<Span> {
-      if network.could_run(other) and starts_from(other, floors) {
-        runs_into(network.timeline, other, obstacle)
-      }
-    }
-  }
-
-  claim if fails :contact(at) {
-    at < floors.size
-      and network.timeline.activities[at].is_fixed
-      and is_held_up(network, floors, at)
-  }
-
-  claim if fails :contact(named) { is_missed(network, floors, named) }
-  claim every at in 0..floors.size {
-    if is_missed(network, floors, at) { fails :contact(named) and named <= at }
-  }
+  claim if fails Obstacle(obstacle) { first_obstacle(network, floors) == obstacle }
+  claim if succeeds { first_obstacle(network, floors) is none }
 
   activities = network.timeline.activities
   var ends = List<i128>()
@@ -107,10 +39,6 @@ pub fn soonest(network: Network, floors: [Floor]) -> List<Span> {
           end - activities[done].planned.duration() <= other[done].start
         }
       }
-    }
-
-    invariant every done, end in ends {
-      end <= activities[done].planned.end or is_held_up(network, floors, done)
     }
 
     invariant every done, end in ends {
@@ -152,6 +80,7 @@ pub fn earliest(network: Network) -> List<Span> {
     if network.allows(other) { is_no_later(result, other) }
   }
 
+  proof original_is_allowed(network)
   soonest(network, List.filled(network.waits.size, Floor(0))) catch _ {
     panic("the original timeline is always allowed")
   }
