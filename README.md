@@ -14,7 +14,7 @@ Building needs Python 3.11 or later and a C compiler. Keep tmp/main.foreign besi
     stet build
     tmp/main examples/orbit.json
     tmp/main examples/orbit.json --delay ranging=20 --delay trim-burn=45
-    tmp/main examples/orbit.json --progress progress.json
+    tmp/main examples/orbit.json --progress examples/progress.json
 
 The report has four tables: each activity's earliest and latest start and its waits, each unit's users,
 the totals, and how sample delays spread. examples/orbit.txt has the whole report. In part:

@@ -22,6 +22,9 @@ examples="$(dirname "$0")/../examples"
 expect_exit 0 "$PROGRAM" "$examples/orbit.json"
 diff "$examples/orbit.txt" out
 
+expect_exit 4 "$PROGRAM" "$examples/orbit.json" --progress "$examples/progress.json"
+diff "$examples/forecast.txt" out
+
 echo '{"horizon": 0, "equipment": {}, "activities": []}' | expect_exit 0 "$PROGRAM" -
 expect_text out 'Old waits'
 
