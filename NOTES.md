@@ -38,11 +38,7 @@
   one does, and may take those activities' units however late they end.
 
 **The report**
-- Activities are listed by planned start, and in the file's order where they start together.
 - The table of units is printed for all equipment, however many units it has.
-- A sample delay, or a `--delay`, is one late start, tried by itself. Everything else starts as
-  planned unless a wait pushes it.
-- The totals count each `after`.
 - The old module's "earlier users" are those that are planned to end by the activity's start.
 - The old module has no limit on its time or memory.
 
