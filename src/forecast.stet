@@ -15,12 +15,14 @@ pub type Outlook =
   | missed(planned: Span, Hold)  // The hold lasts past the contact's start.
   | cancelled(after: Hold)       // It's only a link, as remaining_waits.stet explains.
 
-// The first minute that some waits leave free, and the activity that ends then. That's none if
-// they've all ended by the earliest minute that could matter.
+// How long an activity is held by its waits, and by which. It's held by none if they all end by the
+// minute at which it could start anyway, and then `until` is that minute.
 pub data Hold { until: Minutes, by: Size? = none }
 
 // The "Start" and "End" that are printed.
 pub fn Outlook.span(self) -> Span? {
+  claim (result is none) == (self is :cancelled(_))
+
   match self {
     :done(span) | :running(span) | :waiting(span, _) | :missed(span, _) => span
     :cancelled(_) => none

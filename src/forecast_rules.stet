@@ -8,7 +8,8 @@ import ./timeline { Activity, Minutes, Span }
 
 pub spec fn never_runs(outlook: Outlook) -> Bool { outlook is :missed(_, _) | :cancelled(_) }
 
-// When an activity stops holding up those that wait for it. One that never runs takes no time.
+// When an activity stops holding up those that wait for it. One that never runs takes no time, so
+// a wait for a missed contact stands for all of that contact's own waits.
 pub spec fn clears_at(outlook: Outlook) -> Minutes {
   match outlook {
     :done(span) | :running(span) | :waiting(span, _) => span.end
